@@ -1,0 +1,39 @@
+// Helpers for tests, which write a picture as rows of # and . with spaces between them.
+import random
+import ./bitmap { Bitmap, Span }
+
+pub fn picture(text: Str) -> Bitmap {
+  rows = text.words().list()
+  plotted(rows.first()?.size else 0, rows.size, (x, y) => rows[y][x] == '#')
+}
+
+pub fn picture_text(bitmap: Bitmap) -> Text {
+  var text = ""
+  for y in 0..bitmap.height {
+    if y > 0 { text.push(' ') }
+    for x in 0..bitmap.width {
+      text.push(if bitmap.has_ink(x, y) { '#' } else { '.' })
+    }
+  }
+
+  text
+}
+
+pub fn plotted(width: Size, height: Size, has_ink: fn(Int, Int) -> Bool) -> Bitmap {
+  var bitmap = Bitmap.blank(width, height)
+  for y in 0..height {
+    for x in 0..width {
+      if has_ink(x, y) { bitmap.fill(Span { start: x, end: x + 1 }, y) }
+    }
+  }
+
+  bitmap
+}
+
+// Random ink of any density. A third of the pictures are wide enough to need several words.
+pub fn noise(seed: u32) -> Bitmap {
+  var rng = random.new(seed)
+  width = if rng.below(3) == 0 { 56 + rng.below(80) } else { 1 + rng.below(12) }
+  density = 1 + rng.below(9)
+  plotted(width, 1 + rng.below(12), (_, _) => rng.below(10) < density)
+}
