@@ -1,0 +1,46 @@
+// A glyph's ink, and where it stands in a line of text.
+import ./bitmap { Bitmap, Span }
+
+// Positions are measured from the pen, which rests on the baseline. Level 0 is the row of pixels
+// just above the baseline, and levels count upward, unlike a bitmap's rows.
+//
+// The bitmap never has a blank margin, so two drawings that look the same are equal.
+pub type Drawing {
+  pub advance: Int,  // how far the pen moves afterward
+  pub readonly left: Int,
+  pub readonly bottom: Int,
+  pub readonly pixels: Bitmap,
+}
+
+pub fn Drawing.new(advance: Int, left: Int, bottom: Int, take pixels: Bitmap) -> Drawing {
+  columns = pixels.ink_columns(0, pixels.height)
+    else return Drawing { advance, left: 0, bottom: 0, pixels: Bitmap.blank(0, 0) }
+
+  var first_row = 0, end_row = pixels.height
+  while pixels.is_blank_row(first_row) { first_row += 1 }
+  while pixels.is_blank_row(end_row - 1) { end_row -= 1 }
+  if columns.size() == pixels.width and end_row - first_row == pixels.height {
+    return Drawing { advance, left, bottom, pixels }
+  }
+
+  Drawing {
+    advance,
+    left: left + columns.start,
+    bottom: bottom + pixels.height - end_row,
+    pixels: Bitmap.from_words(columns.size(), end_row - first_row, (x, y) => {
+      pixels.window(columns.start + x, first_row + y)
+    }),
+  }
+}
+
+pub fn Drawing.is_blank(self) -> Bool { @pixels.width == 0 }
+
+// The first column past the ink, and the first level above it.
+pub fn Drawing.right(self) -> Int { @left + @pixels.width }
+pub fn Drawing.top(self) -> Int { @bottom + @pixels.height }
+
+// Returns the columns from the first ink to the last, at the levels from `bottom` up to `top`.
+pub fn Drawing.ink_columns(self, bottom: Int, top: Int) -> Span? {
+  columns = try @pixels.ink_columns(@top() - top, @top() - bottom)
+  Span { start: @left + columns.start, end: @left + columns.end }
+}

@@ -1,0 +1,22 @@
+// A bitmap font, with what its BDF file says about it.
+import ./drawing { Drawing }
+
+// Programs that read BDF hold each size and position in 16 bits.
+pub type Metric = Int where -32768 <= it <= 32767
+pub type Extent = Metric where it >= 0
+pub type Scale = Metric where it > 0
+
+// Names, comments and properties are bytes, since older fonts write them in Latin-1.
+pub data Font {
+  name: List<u8>,
+  comments: List<List<u8>>,
+  size: FontSize,
+  ascent: Metric,
+  descent: Metric,
+  properties: Map<List<u8>, List<u8>>,  // all but the ascent and descent, with any quotes left on
+  glyphs: List<Glyph>,
+}
+
+pub data FontSize { points: Scale, x_resolution: Scale, y_resolution: Scale }
+
+pub data Glyph { name: List<u8>, code: u32?, drawing: Drawing }
