@@ -1,4 +1,4 @@
-import ./pictures { picture, plotted }
+import ./pictures { example_file, picture, plotted }
 
 const small = """
   STARTFONT 2.1
@@ -88,4 +88,11 @@ test "a damaged file is read or refused, and never crashes" (position: u16, byte
   var file = copy small.bytes
   file[Int(position) % file.size] = byte
   _ = read_font(file) catch e { expect e.line_number >= 1 }
+}
+
+test "the example font" {
+  font = read_font(example_file)
+  expect font.glyphs.size == 69
+  expect font.glyphs.first_where(glyph => glyph.name == "emacron")?.drawing
+    == Drawing(6, 0, 0, picture(".###. ..... .###. #...# ##### #.... #...# .###."))
 }

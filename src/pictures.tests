@@ -2,6 +2,8 @@
 import random
 import ./bitmap { Bitmap, Span }
 
+pub const example_file: [u8] = embed "../example/kupu.bdf"
+
 pub fn picture(text: Str) -> Bitmap {
   rows = text.words().list()
   plotted(rows.first()?.size else 0, rows.size, (x, y) => rows[y][x] == '#')
