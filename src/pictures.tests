@@ -39,3 +39,8 @@ pub fn noise(seed: u32) -> Bitmap {
   density = 1 + rng.below(9)
   plotted(width, 1 + rng.below(12), (_, _) => rng.below(10) < density)
 }
+
+// The picture whose pixels are the bits of a number.
+pub fn numbered(number: Int, width: Size, height: Size) -> Bitmap {
+  plotted(width, height, (x, y) => ((number >> (y * width + x)) & 1) == 1)
+}
