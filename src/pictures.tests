@@ -1,6 +1,7 @@
 // Helpers for tests, which write a picture as rows of # and . with spaces between them.
 import random
 import ./bitmap { Bitmap, Span }
+import ./drawing { Drawing }
 
 pub const example_file: [u8] = embed "../example/kupu.bdf"
 
@@ -43,4 +44,11 @@ pub fn noise(seed: u32) -> Bitmap {
 // The picture whose pixels are the bits of a number.
 pub fn numbered(number: Int, width: Size, height: Size) -> Bitmap {
   plotted(width, height, (x, y) => ((number >> (y * width + x)) & 1) == 1)
+}
+
+// A letter that starts at the pen, with one blank column after it.
+pub fn letter(text: Str, bottom: Int = 0) -> Drawing { spaced(picture(text), bottom) }
+
+pub fn spaced(pixels: Bitmap, bottom: Int = 0) -> Drawing {
+  Drawing(pixels.width + 1, 0, bottom, pixels)
 }

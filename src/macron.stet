@@ -1,0 +1,64 @@
+// Finds macrons, and says whether they're where they belong.
+import unicode
+import ./bitmap { Span }
+import ./drawing { Drawing }
+
+pub const combining_macron = '\u{304}'
+
+// A mark over a letter, with at least one blank row between them.
+pub data Mark { columns: Span, bottom: Int, top: Int, letter: Span }
+
+// Whether the mark is over the letter: they share a column, and the mark's middle is no more than a
+// pixel past the letter's first or last column. That pixel lets a macron lean with a slanted i.
+pub fn Mark.is_over_letter(self) -> Bool {
+  // A mark that stands beside its letter would be read as the next letter's.
+  claim if @columns.start >= @letter.end or @columns.end <= @letter.start { not result }
+  claim if @letter.start <= @columns.start < @columns.end <= @letter.end { result }
+
+  twice_middle = @columns.start + @columns.end
+  @columns.start < @letter.end
+    and @letter.start < @columns.end
+    and 2 * @letter.start - 1 <= twice_middle <= 2 * @letter.end + 1
+}
+
+// Blank rows cut a drawing into bands. The tallest is the letter, and the next one up is its mark.
+pub fn find_mark(drawing: Drawing) -> Mark? {
+  bands = bands_of(drawing)
+  tallest = try bands.find_max_by(band => band.top - band.bottom)
+  letter = bands[tallest]
+  mark = try bands.get(tallest + 1)
+  Mark { columns: mark.columns, bottom: mark.bottom, top: mark.top, letter: letter.columns }
+}
+
+// Whether a flat mark stands clear above the letter. This goes by shape and not by code, so it also
+// protects the macrons of older Māori fonts, which drew them in the places of ä, ë, ï, ö and ü.
+pub fn has_clear_macron(drawing: Drawing) -> Bool {
+  find_mark(drawing) is some(mark)
+    and mark.columns.size() > mark.top - mark.bottom
+    and mark.is_over_letter()
+}
+
+// Whether Unicode says that a character is a letter with a macron above it.
+pub fn needs_macron(code: u32) -> Bool {
+  character = Char.of(code) else return false
+  var parts = List<Int>()
+  unicode.push_nfd_codes(edit parts, character)
+  parts[1..].has(Int(combining_macron))
+}
+
+type Band { columns: Span, bottom: Int, top: Int }
+
+// Lists the bands from the bottom up.
+fn bands_of(drawing: Drawing) -> List<Band> {
+  var bands = List<Band>(), bottom = drawing.bottom
+  for level in drawing.bottom..=drawing.top() {
+    if drawing.ink_columns(level, level + 1) is not none { continue }
+    if drawing.ink_columns(bottom, level) is some(columns) {
+      bands.push(Band { columns, bottom, top: level })
+    }
+
+    bottom = level + 1
+  }
+
+  bands
+}
