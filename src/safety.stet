@@ -1,0 +1,36 @@
+// Decides whether a styled glyph may be used. It measures the pixels, and trusts no style.
+import ./drawing { Drawing }
+import ./macron { find_mark, has_clear_macron }
+import ./shape { shape_of }
+
+// Why a glyph is left unchanged.
+pub table Reason | message: Str {
+  unclear_macron | "the regular glyph has no macron above it with a blank row between"
+  changes_pieces | "its pieces would join or break"
+  changes_holes  | "it would gain or lose a hole"
+  closes_opening | "an opening in it would close"
+  moves_macron   | "its macron wouldn't stay above its vowel"
+}
+
+// Returns the first way in which `styled` is a worse letter than `regular`, if there's any.
+pub fn harm(regular: Drawing, styled: Drawing) -> Reason? {
+  claim (result is none) == is_same_letter(regular, styled)
+
+  before = shape_of(regular.pixels)
+  after = shape_of(styled.pixels)
+  if after.pieces != before.pieces { return :changes_pieces }
+  if after.holes != before.holes { return :changes_holes }
+  if after.runs_by_row != before.runs_by_row { return :closes_opening }
+  if has_clear_macron(regular) and not has_mark_over_letter(styled) { return :moves_macron }
+  none
+}
+
+// A style may tilt a mark until it's no longer flat, so this doesn't ask for a macron's shape.
+pub fn has_mark_over_letter(drawing: Drawing) -> Bool {
+  find_mark(drawing) is some(mark) and mark.is_over_letter()
+}
+
+pub spec fn is_same_letter(regular: Drawing, styled: Drawing) -> Bool {
+  shape_of(styled.pixels) == shape_of(regular.pixels)
+    and (not has_clear_macron(regular) or has_mark_over_letter(styled))
+}

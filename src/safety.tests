@@ -1,0 +1,19 @@
+import ./pictures { letter }
+
+fn harm_of(regular: Str, styled: Str) -> Reason? { harm(letter(regular), letter(styled)) }
+
+test harm_of {
+  "#.# #.# ###", "##.## ##.## #####"       => none
+  "#.#", "####"                            => :changes_pieces
+  ".# #.", "..# #.."                       => :changes_pieces
+  "### #.# ###", "#### #### ####"          => :changes_holes
+  "### #.# #.. ###", "#### #..# #..# ####" => :changes_holes
+  "#.# #.# ###", "#### #### ####"          => :closes_opening
+  "## .. #. #.", "## #. #. #."             => :changes_pieces
+  "## .. #. #.", "..## .... #... #..."     => :moves_macron
+  "# . # #", "..# ... #.. #.."             => none  // The dot of an i may lean further.
+}
+
+test "a macron that loses its blank row is refused, even if it doesn't touch" {
+  expect harm_of("###.. ..... #...# #####", "###.. ....# #...# #####") is not none
+}
