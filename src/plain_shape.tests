@@ -31,3 +31,16 @@ fn count_regions(pixels: Bitmap, is_ink: Bool) -> Int {
 
   count
 }
+
+// How many separate strokes each row crosses.
+pub fn strokes_by_row(pixels: Bitmap) -> List<Int> {
+  columns = List.filled_by(pixels.width, x => x)
+  List.filled_by(pixels.height, y => {
+    columns.count(x => pixels.has_ink(x, y) and not pixels.has_ink(x - 1, y))
+  })
+}
+
+pub fn expect_same_shape(regular: Bitmap, styled: Bitmap) {
+  expect pieces_and_holes(styled) == pieces_and_holes(regular)
+  expect strokes_by_row(styled) == strokes_by_row(regular)
+}
