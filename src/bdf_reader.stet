@@ -1,7 +1,7 @@
 // Reads a font in the Glyph Bitmap Distribution Format (BDF), versions 2.1 and 2.2.
 import ./bitmap { Bitmap, word_size }
 import ./drawing { Drawing }
-import ./font { Extent, Font, FontSize, Glyph, Metric, Scale }
+import ./font { Extent, Font, FontSize, Glyph, Metric, Scale, fits_in_font }
 
 pub table Problem | message: Str {
   not_bdf         | "this isn't a BDF font, which would begin with STARTFONT"
@@ -14,6 +14,7 @@ pub table Problem | message: Str {
   is_vertical     | "the glyph moves the pen up or down"
   bad_row         | "expected a row of hex digits as wide as BBX says"
   extra_row       | "expected ENDCHAR, after as many rows as BBX says"
+  too_large       | "the glyph reaches too far from the pen for BDF's 16-bit numbers"
   wrong_count     | "CHARS doesn't give the number of glyphs in the file"
 }
 
@@ -142,8 +143,9 @@ fn read_glyph(edit lines: Lines, name: [u8], usual_advance: Metric?) -> Glyph {
   advance = given_advance else fail Problem.glyph_lacks
   bounds = given_bounds else fail Problem.glyph_lacks
   code: u32? = if number == -1 { none } else { u32.of(number) else fail Problem.bad_number }
-  pixels = read_pixels(edit lines, bounds)
-  Glyph { name, code, drawing: Drawing(advance, bounds.left, bounds.bottom, pixels) }
+  drawing = Drawing(advance, bounds.left, bounds.bottom, read_pixels(edit lines, bounds))
+  if not fits_in_font(drawing) { fail Problem.too_large }
+  Glyph { name, code, drawing }
 }
 
 // Reads up to ENDCHAR. The rows are gathered first, so that a false BBX can't ask for more memory

@@ -76,6 +76,7 @@ test problem_with {
   "\nE0", "\nG0"               => (17, :bad_row)
   "BBX 4 5", "BBX 4 6"         => (22, :bad_row)
   "BBX 4 5", "BBX 4 4"         => (21, :extra_row)
+  "BBX 4 5 0", "BBX 4 5 16381" => (22, :too_large)
   "CHARS 1", "CHARS 2"         => (23, :wrong_count)
   "ENDFONT", ""                => (22, :cut_short)
 }

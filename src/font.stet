@@ -20,3 +20,13 @@ pub data Font {
 pub data FontSize { points: Scale, x_resolution: Scale, y_resolution: Scale }
 
 pub data Glyph { name: List<u8>, code: u32?, drawing: Drawing }
+
+// Ink that's within this many pixels of the pen leaves the whole font's box small enough for a
+// Metric.
+const max_reach = 16383
+
+pub fn fits_in_font(drawing: Drawing) -> Bool {
+  Metric.of(drawing.advance) is not none
+    and -max_reach <= min(drawing.left, drawing.bottom)
+    and max(drawing.right(), drawing.top()) <= max_reach
+}
