@@ -6,6 +6,8 @@ import ./shape { shape_of }
 // Why a glyph is left unchanged.
 pub table Reason | message: Str {
   unclear_macron | "the regular glyph has no macron above it with a blank row between"
+  runs_backward  | "it moves the pen to the left"
+  too_large      | "it would be too large for BDF"
   changes_pieces | "its pieces would join or break"
   changes_holes  | "it would gain or lose a hole"
   closes_opening | "an opening in it would close"

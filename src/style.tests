@@ -1,0 +1,36 @@
+import ./bdf_reader { read_font }
+import ./pictures { example_file, letter, picture }
+import ./plain_shape { expect_same_shape }
+
+fn font_of(glyphs: [(Char, Drawing)]) -> Font {
+  Font {
+    ..read_font(example_file),
+    glyphs: glyphs.map(((character, drawing)) => {
+      Glyph { name: "{character}".bytes, code: u32(Int(character)), drawing }
+    }),
+  }
+}
+
+test "every glyph of the example font is made bold" {
+  regular = read_font(example_file)
+  derived = derive(regular, :bold, Settings { weight: each(1, 2, 3) })
+  expect derived.refusals.all(refusal => refusal is none)
+  for index, glyph in regular.glyphs {
+    styled = derived.font.glyphs[index]
+    expect styled.name == glyph.name and styled.code == glyph.code and styled != glyph
+    expect_same_shape(glyph.drawing.pixels, styled.drawing.pixels)
+  }
+}
+
+test "a glyph that can't be styled safely is left unchanged, with the reason" {
+  regular = font_of([
+    ('ū', letter("### #.# #.# ###")),
+    ('ī', letter("..## .... #... #...")),
+    ('a', Drawing(-4, 0, 0, picture("#"))),
+    ('b', Drawing(32767, 0, 0, picture("#"))),
+  ])
+
+  derived = derive(regular, each(Style.all), Settings {})
+  expect derived.font.glyphs == regular.glyphs
+  expect derived.refusals == [:unclear_macron, :unclear_macron, :runs_backward, :too_large]
+}
