@@ -21,6 +21,13 @@ pub fn Mark.is_over_letter(self) -> Bool {
     and 2 * @letter.start - 1 <= twice_middle <= 2 * @letter.end + 1
 }
 
+// How far the letter has to move to the right, before the mark is no longer too far to its right.
+pub fn Mark.overshoot(self) -> Int {
+  to_share_a_column = @columns.start + 1 - @letter.end
+  to_reach_the_middle = (@columns.start + @columns.end).floor_div(2) - @letter.end
+  max(0, max(to_share_a_column, to_reach_the_middle))
+}
+
 // Blank rows cut a drawing into bands. The tallest is the letter, and the next one up is its mark.
 pub fn find_mark(drawing: Drawing) -> Mark? {
   bands = bands_of(drawing)

@@ -9,16 +9,20 @@ import ./bdf_reader { Damaged, read_font }
 import ./bdf_writer
 import ./font { Scale }
 import ./report
+import ./slant { RowsPerStep }
 import ./style { Settings, Style, derive }
 
 // Derives bold, slanted and underlined fonts from a regular BDF font, keeping its macrons clear.
 data Options {
-  font: cli.File,     // the regular font
-  folder: cli.File,   // where to save the new fonts
-  weight: Scale = 1,  // make bold strokes N pixels thicker
+  font: cli.File,          // the regular font
+  folder: cli.File,        // where to save the new fonts
+  weight: Scale = 1,       // make bold strokes N pixels thicker
+  slant: RowsPerStep = 4,  // lean by one pixel for every N rows
 }
 
-Options is cli.Cli { font as "FONT", folder as "FOLDER", weight as "-w --weight" }
+Options is cli.Cli {
+  font as "FONT", folder as "FOLDER", weight as "-w --weight", slant as "-s --slant"
+}
 
 type WouldReplaceFont { name: Text }
 
@@ -52,7 +56,8 @@ fn complain(exit_code: u8, message: Str) -> u8 {
 
 fn main() -> u8 {
   options = cli.read<Options>("macrons") catch e { return cli.report(e) }
-  run(options.font.path(), options.folder.path(), Settings { weight: options.weight }) catch e {
+  settings = Settings { weight: options.weight, rows_per_step: options.slant }
+  run(options.font.path(), options.folder.path(), settings) catch e {
     return match e {
       Damaged(damage) =>
         complain(1, "{options.font}:{damage.line_number}: {damage.problem.message}")

@@ -13,7 +13,7 @@ fn saved(path: Str) -> List<u8> { read_file_bytes(path) else panic("{path} wasn'
 test "the example font gets every style" with scenarios {
   with_tool(() => {
     expect run_command("kupu.bdf out/fonts")
-      == CommandResult { stdout: "bold: 69 styled, 0 unchanged\n" }
+      == CommandResult { stdout: "bold: 69 styled, 0 unchanged\nslanted: 69 styled, 0 unchanged\n" }
     for style in Style.all {
       expect read_font(saved("out/fonts/{style.name}.bdf"))
         == derive(read_font(example_file), style, Settings {}).font
@@ -59,6 +59,7 @@ test "mistakes are reported, and nothing is saved" with scenarios {
     expect run_command("lost.bdf out")
       == CommandResult { exit_code: 2, stderr: "macrons: lost.bdf: no such file or folder\n" }
     expect run_command("kupu.bdf out --weight 0").exit_code == 2
+    expect run_command("kupu.bdf out --slant 2").exit_code == 2
     expect read_file_bytes("out/bold.bdf") is none
   })
 }

@@ -52,3 +52,8 @@ pub fn letter(text: Str, bottom: Int = 0) -> Drawing { spaced(picture(text), bot
 pub fn spaced(pixels: Bitmap, bottom: Int = 0) -> Drawing {
   Drawing(pixels.width + 1, 0, bottom, pixels)
 }
+
+// Whether a drawing has ink at a position that's measured from the pen.
+pub fn has_ink(drawing: Drawing, x: Int, level: Int) -> Bool {
+  drawing.pixels.has_ink(x - drawing.left, drawing.top() - 1 - level)
+}

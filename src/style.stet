@@ -4,10 +4,11 @@ import ./drawing { Drawing }
 import ./font { Font, Glyph, Scale, fits_in_font }
 import ./macron { has_clear_macron, needs_macron }
 import ./safety { Reason, harm }
+import ./slant { RowsPerStep, slant }
 
-pub type Style = | bold
+pub type Style = bold | slanted
 
-pub data Settings { weight: Scale = 1 }
+pub data Settings { weight: Scale = 1, rows_per_step: RowsPerStep = 4 }
 
 pub data Derived {
   style: Style,
@@ -36,6 +37,7 @@ fn style_glyph(glyph: Glyph, style: Style, settings: Settings) -> (Drawing, Reas
   if regular.advance < 0 { return (regular, :runs_backward) }
   styled = match style {
     :bold => embolden(regular, settings.weight)
+    :slanted => slant(regular, settings.rows_per_step)
   }
 
   if harm(regular, styled) is some(reason) { return (regular, reason) }

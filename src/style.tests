@@ -11,13 +11,16 @@ fn font_of(glyphs: [(Char, Drawing)]) -> Font {
   }
 }
 
-test "every glyph of the example font is made bold" {
+test "every glyph of the example font is made bold and slanted" {
   regular = read_font(example_file)
-  derived = derive(regular, :bold, Settings { weight: each(1, 2, 3) })
+  amount = each(1, 2, 3)
+  settings = Settings { weight: amount, rows_per_step: 2 + amount }
+  derived = derive(regular, each(Style.bold, :slanted), settings)
   expect derived.refusals.all(refusal => refusal is none)
   for index, glyph in regular.glyphs {
     styled = derived.font.glyphs[index]
-    expect styled.name == glyph.name and styled.code == glyph.code and styled != glyph
+    expect styled.name == glyph.name and styled.code == glyph.code
+    if glyph.drawing.pixels.height > 5 { expect styled != glyph }
     expect_same_shape(glyph.drawing.pixels, styled.drawing.pixels)
   }
 }
@@ -27,7 +30,7 @@ test "a glyph that can't be styled safely is left unchanged, with the reason" {
     ('ū', letter("### #.# #.# ###")),
     ('ī', letter("..## .... #... #...")),
     ('a', Drawing(-4, 0, 0, picture("#"))),
-    ('b', Drawing(32767, 0, 0, picture("#"))),
+    ('b', Drawing(32767, 16382, 0, picture("# # # #"))),
   ])
 
   derived = derive(regular, each(Style.all), Settings {})

@@ -1,0 +1,50 @@
+import ./pictures { has_ink, letter, noise, numbered, picture, picture_text, plotted, spaced }
+import ./plain_shape { expect_same_shape, pieces_and_holes }
+
+// The step comes between the third row from the bottom and the fourth.
+fn slanted(text: Str) -> Text { picture_text(slant(letter(text), 4).pixels) }
+
+test slanted {
+  "# # # # # #"         => ".# .# .# #. #. #."
+  "...# ..#. .#.. #..." => "...## ..#.. .#... #...."  // bridged above the step
+  "#.# .#. .#. .#."     => "#.# ##. #.. #.."          // bridged below it
+  "#.# #.# #.# ###"     => ".#..# #..#. #..#. ####."  // widened
+  "#..# #..# #..# ####" => ".#..# #..#. #..#. ####."
+}
+
+test "the baseline stays put, and a descender leans back" {
+  expect slant(letter("# # # # # # #", bottom: -3), 4)
+    == Drawing(3, -1, -3, picture("..# .#. .#. .#. .#. #.. #.."))
+}
+
+test "a glyph with room to lean gets no wider" {
+  expect slant(Drawing(3, 0, 0, picture("# # # # #")), 4).advance == 3
+}
+
+test "a narrow vowel steps forward to stay under its macron" {
+  expect slant(letter("## .. #. #. #."), 4) == Drawing(4, 1, 0, picture("## .. #. #. #."))
+}
+
+test "every picture of 4 by 3 keeps its shape, wherever the step falls" {
+  bottom = each(1, 2)
+  for number in 0..1 << 12 {
+    regular = spaced(numbered(number, 4, 3), bottom)
+    expect_same_shape(regular.pixels, slant(regular, 4).pixels)
+  }
+}
+
+test "random pictures keep their shape at any slant" (seed: u32, bottom: i8) {
+  regular = spaced(noise(seed), bottom)
+  expect_same_shape(regular.pixels, slant(regular, 3 + seed % 3).pixels)
+}
+
+test "glyphs that stood apart still do" (first_seed: u32, second_seed: u32) {
+  first = slant(spaced(noise(first_seed), -2), 3)
+  second = slant(spaced(noise(second_seed), -2), 3)
+  both = plotted(first.advance + second.right() + 2, 12, (x, y) => {
+    has_ink(first, x - 2, y - 2) or has_ink(second, x - 2 - first.advance, y - 2)
+  })
+
+  expect pieces_and_holes(both).0
+    == pieces_and_holes(first.pixels).0 + pieces_and_holes(second.pixels).0
+}
