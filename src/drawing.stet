@@ -13,9 +13,7 @@ pub type Drawing {
 }
 
 pub fn Drawing.new(advance: Int, left: Int, bottom: Int, take pixels: Bitmap) -> Drawing {
-  columns = pixels.ink_columns(0, pixels.height)
-    else return Drawing { advance, left: 0, bottom: 0, pixels: Bitmap.blank(0, 0) }
-
+  columns = pixels.ink_columns(0, pixels.height) else return Drawing.blank(advance)
   var first_row = 0, end_row = pixels.height
   while pixels.is_blank_row(first_row) { first_row += 1 }
   while pixels.is_blank_row(end_row - 1) { end_row -= 1 }
@@ -33,6 +31,10 @@ pub fn Drawing.new(advance: Int, left: Int, bottom: Int, take pixels: Bitmap) ->
   }
 }
 
+pub fn Drawing.blank(advance: Int) -> Drawing {
+  Drawing { advance, left: 0, bottom: 0, pixels: Bitmap.blank(0, 0) }
+}
+
 pub fn Drawing.is_blank(self) -> Bool { @pixels.width == 0 }
 
 // The first column past the ink, and the first level above it.
@@ -43,4 +45,16 @@ pub fn Drawing.top(self) -> Int { @bottom + @pixels.height }
 pub fn Drawing.ink_columns(self, bottom: Int, top: Int) -> Span? {
   columns = try @pixels.ink_columns(@top() - top, @top() - bottom)
   Span { start: @left + columns.start, end: @left + columns.end }
+}
+
+// Adds another drawing's ink, as if its pen were `offset` pixels to the right of this one's.
+pub fn Drawing.overlaid(self, other: Drawing, offset: Int = 0) -> Drawing {
+  if other.is_blank() { return self }
+  left = min(@left, other.left + offset)
+  bottom = min(@bottom, other.bottom)
+  top = max(@top(), other.top())
+  var pixels = Bitmap.blank(max(@right(), other.right() + offset) - left, top - bottom)
+  pixels.draw(@pixels, @left - left, top - @top())
+  pixels.draw(other.pixels, other.left + offset - left, top - other.top())
+  Drawing(@advance, left, bottom, pixels)
 }

@@ -10,3 +10,9 @@ test "blank margins are trimmed, and the ink stays where it was" {
 test "a space keeps only its advance" {
   expect Drawing(3, 1, 5, picture(".. ..")) == Drawing(3, 0, 0, picture(""))
 }
+
+test "one drawing is laid over another" {
+  stem = Drawing(2, 0, 0, picture("# #"))
+  expect stem.overlaid(Drawing(0, -3, 3, picture("###")), 2)
+    == Drawing(2, -1, 0, picture("### ... .#. .#."))
+}

@@ -21,6 +21,9 @@ pub data FontSize { points: Scale, x_resolution: Scale, y_resolution: Scale }
 
 pub data Glyph { name: List<u8>, code: u32?, drawing: Drawing }
 
+// How many pixels a style adds to a stroke. A thicker underline couldn't fit in a font.
+pub type Weight = Int where 1 <= it < max_reach
+
 // Ink that's within this many pixels of the pen leaves the whole font's box small enough for a
 // Metric.
 const max_reach = 16383

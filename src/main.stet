@@ -7,7 +7,7 @@ import io
 import system
 import ./bdf_reader { Damaged, read_font }
 import ./bdf_writer
-import ./font { Scale }
+import ./font { Weight }
 import ./report
 import ./slant { RowsPerStep }
 import ./style { Settings, Style, derive }
@@ -16,7 +16,7 @@ import ./style { Settings, Style, derive }
 data Options {
   font: cli.File,          // the regular font
   folder: cli.File,        // where to save the new fonts
-  weight: Scale = 1,       // make bold strokes N pixels thicker
+  weight: Weight = 1,      // thicken bold strokes by N pixels, and make underlines N thick
   slant: RowsPerStep = 4,  // lean by one pixel for every N rows
 }
 

@@ -12,8 +12,10 @@ fn saved(path: Str) -> List<u8> { read_file_bytes(path) else panic("{path} wasn'
 
 test "the example font gets every style" with scenarios {
   with_tool(() => {
-    expect run_command("kupu.bdf out/fonts")
-      == CommandResult { stdout: "bold: 69 styled, 0 unchanged\nslanted: 69 styled, 0 unchanged\n" }
+    expect run_command("kupu.bdf out/fonts") == CommandResult {
+      stdout: "bold: 69 styled, 0 unchanged\nslanted: 69 styled, 0 unchanged\nunderlined: 69 styled, 0 unchanged\n",
+    }
+
     for style in Style.all {
       expect read_font(saved("out/fonts/{style.name}.bdf"))
         == derive(read_font(example_file), style, Settings {}).font

@@ -4,14 +4,15 @@ import ./macron { find_mark, has_clear_macron }
 import ./shape { shape_of }
 
 // Why a glyph is left unchanged.
-pub table Reason | message: Str {
-  unclear_macron | "the regular glyph has no macron above it with a blank row between"
-  runs_backward  | "it moves the pen to the left"
-  too_large      | "it would be too large for BDF"
-  changes_pieces | "its pieces would join or break"
-  changes_holes  | "it would gain or lose a hole"
-  closes_opening | "an opening in it would close"
-  moves_macron   | "its macron wouldn't stay above its vowel"
+pub table Reason  | message: Str {
+  unclear_macron  | "the regular glyph has no macron above it with a blank row between"
+  runs_backward   | "it moves the pen to the left"
+  too_large       | "it would be too large for BDF"
+  changes_pieces  | "its pieces would join or break"
+  changes_holes   | "it would gain or lose a hole"
+  closes_opening  | "an opening in it would close"
+  moves_macron    | "its macron wouldn't stay above its vowel"
+  meets_underline | "the underline would touch it"
 }
 
 // Returns the first way in which `styled` is a worse letter than `regular`, if there's any.
@@ -35,4 +36,12 @@ pub fn has_mark_over_letter(drawing: Drawing) -> Bool {
 pub spec fn is_same_letter(regular: Drawing, styled: Drawing) -> Bool {
   shape_of(styled.pixels) == shape_of(regular.pixels)
     and (not has_clear_macron(regular) or has_mark_over_letter(styled))
+}
+
+// Whether an underline stays out of its letter. Ink that touched would make one piece of two.
+pub fn stands_apart(letter: Drawing, line: Drawing) -> Bool {
+  if line.is_blank() { return true }
+  alone = shape_of(letter.pixels)
+  together = shape_of(letter.overlaid(line).pixels)
+  together.pieces == alone.pieces + shape_of(line.pixels).pieces and together.holes == alone.holes
 }

@@ -17,3 +17,10 @@ test harm_of {
 test "a macron that loses its blank row is refused, even if it doesn't touch" {
   expect harm_of("###.. ..... #...# #####", "###.. ....# #...# #####") is not none
 }
+
+test "an underline may not touch its letter, even at a corner" {
+  stem = letter("# # #", bottom: -2)
+  expect stands_apart(stem, letter("..##", bottom: -2))
+  expect not stands_apart(stem, letter(".###", bottom: -2))
+  expect not stands_apart(stem, letter(".###", bottom: -3))
+}

@@ -1,14 +1,15 @@
 // Derives a styled font from a regular one, a glyph at a time.
 import ./bold { embolden }
 import ./drawing { Drawing }
-import ./font { Font, Glyph, Scale, fits_in_font }
+import ./font { Font, Glyph, Weight, fits_in_font }
 import ./macron { has_clear_macron, needs_macron }
-import ./safety { Reason, harm }
+import ./safety { Reason, harm, stands_apart }
 import ./slant { RowsPerStep, slant }
+import ./underline
 
-pub type Style = bold | slanted
+pub type Style = bold | slanted | underlined
 
-pub data Settings { weight: Scale = 1, rows_per_step: RowsPerStep = 4 }
+pub data Settings { weight: Weight = 1, rows_per_step: RowsPerStep = 4 }
 
 pub data Derived {
   style: Style,
@@ -24,7 +25,12 @@ pub fn derive(regular: Font, style: Style, settings: Settings) -> Derived {
     refusals.push(refusal)
   }
 
-  Derived { style, font: Font { ..regular, glyphs }, refusals }
+  var descent = regular.descent
+  if style is :underlined {
+    descent = max(descent, underline.depth_needed(settings.weight))
+  }
+
+  Derived { style, font: Font { ..regular, descent, glyphs }, refusals }
 }
 
 // Returns the styled drawing, or else the regular one and the reason.
@@ -35,12 +41,22 @@ fn style_glyph(glyph: Glyph, style: Style, settings: Settings) -> (Drawing, Reas
   }
 
   if regular.advance < 0 { return (regular, :runs_backward) }
-  styled = match style {
-    :bold => embolden(regular, settings.weight)
-    :slanted => slant(regular, settings.rows_per_step)
-  }
-
-  if harm(regular, styled) is some(reason) { return (regular, reason) }
+  (letter, line) = propose(regular, style, settings)
+  if harm(regular, letter) is some(reason) { return (regular, reason) }
+  if not stands_apart(letter, line) { return (regular, :meets_underline) }
+  styled = letter.overlaid(line)
   if not fits_in_font(styled) { return (regular, :too_large) }
   (styled, none)
+}
+
+// Returns the styled letter and its underline, which may be blank. Neither has been checked yet.
+fn propose(regular: Drawing, style: Style, settings: Settings) -> (Drawing, Drawing) {
+  match style {
+    :bold => (embolden(regular, settings.weight), Drawing.blank(0))
+    :slanted => (slant(regular, settings.rows_per_step), Drawing.blank(0))
+    :underlined => {
+      letter = underline.make_room(regular, settings.weight)
+      (letter, underline.line_under(letter, settings.weight))
+    }
+  }
 }

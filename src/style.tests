@@ -37,3 +37,9 @@ test "a glyph that can't be styled safely is left unchanged, with the reason" {
   expect derived.font.glyphs == regular.glyphs
   expect derived.refusals == [:unclear_macron, :unclear_macron, :runs_backward, :too_large]
 }
+
+test "an underlined font leaves a blank row above the next line of text" {
+  regular = Font { ..read_font(example_file), descent: 2 }
+  expect derive(regular, :underlined, Settings {}).font.descent == 3
+  expect derive(regular, :bold, Settings {}).font.descent == 2
+}
