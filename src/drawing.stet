@@ -47,6 +47,10 @@ pub fn Drawing.ink_columns(self, bottom: Int, top: Int) -> Span? {
   Span { start: @left + columns.start, end: @left + columns.end }
 }
 
+pub fn Drawing.moved(self, distance: Int, advance: Int) -> Drawing {
+  Drawing(advance, @left + distance, @bottom, @pixels)
+}
+
 // Adds another drawing's ink, as if its pen were `offset` pixels to the right of this one's.
 pub fn Drawing.overlaid(self, other: Drawing, offset: Int = 0) -> Drawing {
   if other.is_blank() { return self }

@@ -33,3 +33,10 @@ pub fn fits_in_font(drawing: Drawing) -> Bool {
     and -max_reach <= min(drawing.left, drawing.bottom)
     and max(drawing.right(), drawing.top()) <= max_reach
 }
+
+// If several glyphs have the same code, the first is used.
+pub fn Font.find(self, character: Char) -> Size? {
+  @glyphs.find_where(glyph => glyph.is_for(character))
+}
+
+pub fn Glyph.is_for(self, character: Char) -> Bool { @code == u32(Int(character)) }

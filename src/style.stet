@@ -1,8 +1,9 @@
 // Derives a styled font from a regular one, a glyph at a time.
 import ./bold { embolden }
+import ./combining { Vowel, vowel_letters }
 import ./drawing { Drawing }
 import ./font { Font, Glyph, Weight, fits_in_font }
-import ./macron { has_clear_macron, needs_macron }
+import ./macron { combining_macron, has_clear_macron, needs_macron }
 import ./safety { Reason, harm, stands_apart }
 import ./slant { RowsPerStep, slant }
 import ./underline
@@ -18,9 +19,10 @@ pub data Derived {
 }
 
 pub fn derive(regular: Font, style: Style, settings: Settings) -> Derived {
+  vowels = styled_vowels(regular, style, settings)
   var glyphs = List<Glyph>(), refusals = List<Reason?>()
   for glyph in regular.glyphs {
-    (drawing, refusal) = style_glyph(glyph, style, settings)
+    (drawing, refusal) = style_glyph(glyph, style, settings, vowels)
     glyphs.push(Glyph { name: glyph.name, code: glyph.code, drawing })
     refusals.push(refusal)
   }
@@ -33,15 +35,33 @@ pub fn derive(regular: Font, style: Style, settings: Settings) -> Derived {
   Derived { style, font: Font { ..regular, descent, glyphs }, refusals }
 }
 
+fn styled_vowels(font: Font, style: Style, settings: Settings) -> List<Vowel> {
+  vowel_letters.char_list().filter_map(character => {
+    glyph = font.glyphs[try font.find(character)]
+    Vowel { regular: glyph.drawing, styled: style_glyph(glyph, style, settings, []).0 }
+  })
+}
+
 // Returns the styled drawing, or else the regular one and the reason.
-fn style_glyph(glyph: Glyph, style: Style, settings: Settings) -> (Drawing, Reason?) {
+fn style_glyph(
+  glyph: Glyph,
+  style: Style,
+  settings: Settings,
+  vowels: [Vowel],
+) -> (Drawing, Reason?) {
   regular = glyph.drawing
   if glyph.code is some(code) and needs_macron(code) and not has_clear_macron(regular) {
     return (regular, :unclear_macron)
   }
 
   if regular.advance < 0 { return (regular, :runs_backward) }
-  (letter, line) = propose(regular, style, settings)
+  (proposed, line) = propose(regular, style, settings)
+  letter = if regular.advance > 0 {
+    proposed
+  } else {
+    place_mark(glyph, proposed, style, vowels) catch reason { return (regular, reason) }
+  }
+
   if harm(regular, letter) is some(reason) { return (regular, reason) }
   if not stands_apart(letter, line) { return (regular, :meets_underline) }
   styled = letter.overlaid(line)
@@ -59,4 +79,13 @@ fn propose(regular: Drawing, style: Style, settings: Settings) -> (Drawing, Draw
       (letter, underline.line_under(letter, settings.weight))
     }
   }
+}
+
+// Finishes a glyph that has no advance.
+fn place_mark(glyph: Glyph, proposed: Drawing, style: Style, vowels: [Vowel]) -> Drawing {
+  // The line belongs to the letter before, so it can't break around a mark that needs room.
+  if style is :underlined and proposed != glyph.drawing { fail Reason.meets_underline }
+  mark = combining.without_advance(proposed)
+  if not glyph.is_for(combining_macron) { return mark }
+  combining.place_macron(glyph.drawing, mark, vowels) else fail Reason.moves_macron
 }

@@ -1,5 +1,5 @@
 import ./bdf_reader { read_font }
-import ./pictures { example_file, letter, picture }
+import ./pictures { example_file, has_ink, letter, picture }
 import ./plain_shape { expect_same_shape }
 
 fn font_of(glyphs: [(Char, Drawing)]) -> Font {
@@ -42,4 +42,25 @@ test "an underlined font leaves a blank row above the next line of text" {
   regular = Font { ..read_font(example_file), descent: 2 }
   expect derive(regular, :underlined, Settings {}).font.descent == 3
   expect derive(regular, :bold, Settings {}).font.descent == 2
+}
+
+test "a combining macron has no advance, and stays above each round vowel" {
+  amount = each(1, 2, 3)
+  settings = Settings { weight: amount, rows_per_step: 2 + amount }
+  font = derive(read_font(example_file), each(Style.all), settings).font
+  mark = font.glyphs[font.find(combining_macron) else panic("it's lost")].drawing
+  expect mark.advance == 0 and mark.bottom == 7
+  for character in "aeou".chars {
+    vowel = font.glyphs[font.find(character) else panic("it's lost")].drawing
+    columns = List.filled_by(vowel.right(), x => x)
+    expect vowel.top() == 6
+    inked = columns.filter(x => [0, 1, 2, 3, 4, 5].any(level => has_ink(vowel, x, level)))
+    expect inked.count(x => has_ink(mark, x - vowel.advance, 7)) >= 2
+  }
+}
+
+test "a combining mark that lies on the underline is listed" {
+  regular = font_of([('\u{323}', Drawing(0, -3, -2, picture("#")))])
+  derived = derive(regular, :underlined, Settings {})
+  expect derived.font.glyphs == regular.glyphs and derived.refusals == [:meets_underline]
 }

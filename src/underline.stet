@@ -23,7 +23,7 @@ pub fn make_room(regular: Drawing, thickness: Weight) -> Drawing {
   ink = descender(regular, thickness) else return regular
   before = max(0, 1 - ink.start)
   after = max(0, ink.end + 1 - regular.advance)
-  Drawing(regular.advance + before + after, regular.left + before, regular.bottom, regular.pixels)
+  regular.moved(before, advance: regular.advance + before + after)
 }
 
 // Returns the line alone.
