@@ -8,6 +8,7 @@ import system
 import ./bdf_reader { Damaged, read_font }
 import ./bdf_writer
 import ./font { Weight }
+import ./naming
 import ./report
 import ./slant { RowsPerStep }
 import ./style { Settings, Style, derive }
@@ -30,7 +31,8 @@ data Output { name: Text, contents: List<u8> }
 
 fn run(font_path: Path, folder: Path, settings: Settings) {
   regular = read_font(io.read(font_path))
-  styled = Style.all.map(style => derive(regular, style, settings))
+  var styled = Style.all.map(style => derive(regular, style, settings))
+  for edit derived in styled { naming.rename(edit derived.font, derived.style) }
   outputs = styled.map(derived => {
     Output { name: "{derived.style.name}.bdf", contents: bdf_writer.write_font(derived.font) }
   })

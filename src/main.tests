@@ -17,8 +17,9 @@ test "the example font gets every style" with scenarios {
     }
 
     for style in Style.all {
-      expect read_font(saved("out/fonts/{style.name}.bdf"))
-        == derive(read_font(example_file), style, Settings {}).font
+      var expected = derive(read_font(example_file), style, Settings {}).font
+      naming.rename(edit expected, style)
+      expect read_font(saved("out/fonts/{style.name}.bdf")) == expected
     }
   })
 }
