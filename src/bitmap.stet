@@ -106,6 +106,14 @@ pub fn Bitmap.ink_columns(self, top: Int, bottom: Int) -> Span? {
 
 pub fn Bitmap.is_blank_row(self, y: Int) -> Bool { @ink_columns(y, y + 1) is none }
 
+// Appends row y as bytes of eight pixels, the leftmost in the highest bit.
+pub fn Bitmap.put_row(self, y: Int, edit out: List<u8>) {
+  size = @width.ceil_div(8)
+  for index in 0..@words_per_row {
+    out.extend(@word(index, y).be_bytes()[..min(8, size - 8 * index)])
+  }
+}
+
 // Returns a word whose first `count` pixels are ink, or all 64 of them if that's more.
 inline fn first_pixels(count: Size) -> u64 {
   claim every x in 0..64 { pixel(result, x) == (x < count) } by bits

@@ -40,3 +40,15 @@ pub fn Font.find(self, character: Char) -> Size? {
 }
 
 pub fn Glyph.is_for(self, character: Char) -> Bool { @code == u32(Int(character)) }
+
+// Each code in rising order, with the position of its first glyph.
+pub fn Font.coded_glyphs(self) -> List<(u32, Size)> {
+  var coded = List<(u32, Size)>()
+  for index, glyph in @glyphs {
+    if glyph.code is some(code) { coded.push((code, index)) }
+  }
+
+  coded.sort_by_int(entry => entry.0)
+  coded.dedup_by(entry => entry.0)
+  coded
+}

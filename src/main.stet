@@ -9,6 +9,7 @@ import ./bdf_reader { Damaged, read_font }
 import ./bdf_writer
 import ./font { Weight }
 import ./naming
+import ./packed
 import ./report
 import ./slant { RowsPerStep }
 import ./style { Settings, Style, derive }
@@ -33,9 +34,12 @@ fn run(font_path: Path, folder: Path, settings: Settings) {
   regular = read_font(io.read(font_path))
   var styled = Style.all.map(style => derive(regular, style, settings))
   for edit derived in styled { naming.rename(edit derived.font, derived.style) }
-  outputs = styled.map(derived => {
-    Output { name: "{derived.style.name}.bdf", contents: bdf_writer.write_font(derived.font) }
-  })
+  var outputs: List<Output> = [Output { name: "regular.pkf", contents: packed.write_font(regular) }]
+  for derived in styled {
+    name = derived.style.name
+    outputs.push(Output { name: "{name}.bdf", contents: bdf_writer.write_font(derived.font) })
+    outputs.push(Output { name: "{name}.pkf", contents: packed.write_font(derived.font) })
+  }
 
   save_all(outputs, folder, font_path)
   for derived in styled { io.write_stdout(report.describe(derived)) }

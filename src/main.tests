@@ -20,7 +20,10 @@ test "the example font gets every style" with scenarios {
       var expected = derive(read_font(example_file), style, Settings {}).font
       naming.rename(edit expected, style)
       expect read_font(saved("out/fonts/{style.name}.bdf")) == expected
+      expect saved("out/fonts/{style.name}.pkf") == packed.write_font(expected)
     }
+
+    expect saved("out/fonts/regular.pkf") == packed.write_font(read_font(example_file))
   })
 }
 
