@@ -4,7 +4,7 @@ import ./drawing { Drawing }
 // Programs that read BDF hold each size and position in 16 bits.
 pub type Metric = Int where -32768 <= it <= 32767
 pub type Extent = Metric where it >= 0
-pub type Scale = Metric where it > 0
+pub type Scale = Int where 1 <= it <= 32767
 
 // Names, comments and properties are bytes, since older fonts write them in Latin-1.
 pub data Font {

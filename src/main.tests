@@ -27,6 +27,16 @@ test "the example font gets every style" with scenarios {
   })
 }
 
+test "the options reach the fonts and the proof sheet" with scenarios {
+  with_tool(() => {
+    expect run_command("kupu.bdf out -w 2 -s 3 -z 1 -t 'kia ora'").exit_code == 0
+    regular = read_font(example_file)
+    styled =
+      Style.all.map(style => derive(regular, style, Settings { weight: 2, rows_per_step: 3 }))
+    expect saved("out/proof.png") == png.encode(sheet.draw(regular, styled, "kia ora"), 1)
+  })
+}
+
 test "a vowel whose macron touches it is listed" with scenarios {
   with_tool(() => {
     write_file("cramped.bdf", example_file.replace("E0\n00\n", "E0\n40\n"))

@@ -9,11 +9,10 @@
 import ./bitmap { Bitmap }
 import ./columns { columns_where, insert_after }
 import ./drawing { Drawing }
-import ./font { Scale }
 import ./macron { find_mark, has_clear_macron }
 
 // With fewer than three, the bridges of one step could touch those of the next.
-pub type RowsPerStep = Scale where it >= 3, "must be at least 3"
+pub type RowsPerStep = Int where 3 <= it <= 32767
 
 pub fn slant(regular: Drawing, rows_per_step: RowsPerStep) -> Drawing {
   if regular.is_blank() { return regular }

@@ -1,0 +1,145 @@
+// Lays out the proof sheet: some text in each face, and then every glyph above its styled forms.
+import ./bitmap { Bitmap, Span }
+import ./drawing { Drawing }
+import ./font { Font }
+import ./style { Derived }
+
+pub const usual_text = "keke kēkē, mana māna, tara tāra. Ngā tūī, ngā pōpoko. ĀĒĪŌŪ"
+
+// In pixels. The sheet grows wider if a word or a glyph needs it.
+const usual_width = 400
+const margin = 8
+const line_gap = 3
+const glyph_gap = 7
+const frame_gap = 2
+
+type Placed { drawing: Drawing, pen: Int }
+type Line = List<Placed>
+
+pub fn draw(regular: Font, styled: [Derived], text: Str) -> Bitmap {
+  var sample = text_lines(regular, text)
+  for derived in styled { sample.append(text_lines(derived.font, text)) }
+  var blocks: List<Bitmap> = [draw_lines(sample)]
+  var next = 0
+  while next < regular.glyphs.size {
+    blocks.push(draw_lines(chart_lines(regular, styled, edit next)))
+  }
+
+  stack(blocks)
+}
+
+// Sets the text as a screen would, moving the pen by each advance, and wraps it at spaces.
+fn text_lines(font: Font, text: Str) -> List<Line> {
+  var lines = List<Line>(), line = Line(), pen = 0
+  for word in text.words() {
+    drawings = word.char_list().map(character => drawing_for(font, character))
+    if not line.is_empty() {
+      space = drawing_for(font, ' ')
+      if pen + space.advance + drawings.sum(drawing => drawing.advance) > usual_width {
+        lines.push(replace(edit line, []))
+        pen = 0
+      } else {
+        set_glyph(edit line, edit pen, space)
+      }
+    }
+
+    for drawing in drawings { set_glyph(edit line, edit pen, drawing) }
+  }
+
+  lines.push(line)
+  lines
+}
+
+fn set_glyph(edit line: Line, edit pen: Int, drawing: Drawing) {
+  line.push(Placed { drawing, pen })
+  pen += drawing.advance
+}
+
+// A character that the font lacks is shown as an empty box.
+fn drawing_for(font: Font, character: Char) -> Drawing {
+  index = font.find(character) else return Drawing(6, 1, 0, box(4, 7))
+  font.glyphs[index].drawing
+}
+
+// Takes as many glyphs as fit across the sheet, starting at `next`, and gives a line for each face.
+fn chart_lines(regular: Font, styled: [Derived], edit next: Int) -> List<Line> {
+  var lines = List.filled(1 + styled.size, Line()), x = 0
+  while next < regular.glyphs.size {
+    var column: List<Drawing> = [regular.glyphs[next].drawing]
+    for derived in styled {
+      drawing = derived.font.glyphs[next].drawing
+      column.push(if derived.refusals[next] is none { drawing } else { framed(drawing) })
+    }
+
+    var left = column[0].left, right = left
+    for drawing in column {
+      (left, right) = (min(left, drawing.left), max(right, drawing.right()))
+    }
+
+    if x > 0 and x + right - left > usual_width { break }
+    for face, drawing in column { lines[face].push(Placed { drawing, pen: x - left }) }
+    x += right - left + glyph_gap
+    next += 1
+  }
+
+  lines
+}
+
+// Marks a glyph that was left unchanged.
+fn framed(drawing: Drawing) -> Drawing {
+  reach = frame_gap + 1
+  frame = box(drawing.pixels.width + 2 * reach, drawing.pixels.height + 2 * reach)
+  Drawing(drawing.advance, drawing.left - reach, drawing.bottom - reach, frame).overlaid(drawing)
+}
+
+fn box(width: Size, height: Size) -> Bitmap {
+  var pixels = Bitmap.blank(width, height)
+  for y in [0, height - 1] { pixels.fill(Span { start: 0, end: width }, y) }
+  for y in 0..height {
+    for x in [0, width - 1] { pixels.fill(Span { start: x, end: x + 1 }, y) }
+  }
+
+  pixels
+}
+
+// Draws evenly spaced lines, with room for the tallest and the deepest glyph among them.
+fn draw_lines(lines: [Line]) -> Bitmap {
+  var left = 0, right = 0, bottom = 0, top = 0
+  for line in lines {
+    for placed in line {
+      left = min(left, placed.pen + placed.drawing.left)
+      right = max(right, placed.pen + placed.drawing.right())
+      bottom = min(bottom, placed.drawing.bottom)
+      top = max(top, placed.drawing.top())
+    }
+  }
+
+  line_height = top - bottom + line_gap
+  var block = Bitmap.blank(right - left, lines.size * line_height)
+  for index, line in lines {
+    for placed in line {
+      drawing = placed.drawing
+      y = index * line_height + top - drawing.top()
+      block.draw(drawing.pixels, placed.pen + drawing.left - left, y)
+    }
+  }
+
+  block
+}
+
+// Puts the blocks one below another, with a rule between them.
+fn stack(blocks: [Bitmap]) -> Bitmap {
+  var width = usual_width
+  for block in blocks { width = max(width, block.width) }
+  var page = Bitmap.blank(width + 2 * margin, blocks.sum(block => block.height + 2 * margin)), y = 0
+  for block in blocks {
+    if y > 0 {
+      page.fill(Span { start: margin, end: margin + width }, y - 1)
+    }
+
+    page.draw(block, margin, y + margin)
+    y += block.height + 2 * margin
+  }
+
+  page
+}

@@ -1,0 +1,41 @@
+import ./bdf_reader { read_font }
+import ./font { Glyph }
+import ./pictures { example_file, letter, picture_text }
+import ./plain_shape { pieces_and_holes }
+import ./style { Settings, Style, derive }
+
+fn in_every_style(regular: Font) -> List<Derived> {
+  Style.all.map(style => derive(regular, style, Settings {}))
+}
+
+test "text is set by each glyph's advance, with a box for one that's missing" {
+  block = draw_lines(text_lines(read_font(example_file), "ī.7"))
+  expect picture_text(Drawing(0, 0, 0, block).pixels)
+    == "###........ .......#### .#.....#..# .#.....#..# .#.....#..# .#.....#..# .#.....#..# .#..#..####"
+}
+
+test "long text wraps at spaces" {
+  lines = text_lines(read_font(example_file), "mana ".repeat(20))
+  expect lines.map(line => line.size) == [13 * 5 - 1, 7 * 5 - 1]
+}
+
+test "a glyph that was left unchanged is framed" {
+  cramped = Glyph { name: "imacron", code: 0x12b, drawing: letter("### .#. .#.") }
+  regular = Font { ..read_font(example_file), glyphs: [cramped] }
+  var next = 0
+  lines = chart_lines(regular, in_every_style(regular), edit next)
+  expect lines.map(line => pieces_and_holes(line[0].drawing.pixels))
+    == [(1, 0), (2, 1), (2, 1), (2, 1)]
+}
+
+test "the sheet shows each glyph in each face once, and none touches another" {
+  regular = read_font(example_file)
+  styled = in_every_style(regular)
+  var pieces = 0
+  for font in [regular].list() + styled.map(derived => derived.font) {
+    pieces += font.glyphs.sum(glyph => pieces_and_holes(glyph.drawing.pixels).0)
+  }
+
+  rules = 3
+  expect pieces_and_holes(draw(regular, styled, "")).0 == pieces + rules
+}
