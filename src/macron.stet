@@ -28,12 +28,13 @@ pub fn Mark.overshoot(self) -> Int {
   max(0, max(to_share_a_column, to_reach_the_middle))
 }
 
-// Blank rows cut a drawing into bands. The tallest is the letter, and the next one up is its mark.
+// Blank rows cut a drawing into bands. The tallest is the letter, and the widest above that is its
+// mark, or the highest if they tie. So in ȱ it's the macron, and not the dot.
 pub fn find_mark(drawing: Drawing) -> Mark? {
   bands = bands_of(drawing)
   tallest = try bands.find_max_by(band => band.top - band.bottom)
   letter = bands[tallest]
-  mark = try bands.get(tallest + 1)
+  mark = try bands[tallest + 1..].max_by(band => (band.columns.size(), band.top))
   Mark { columns: mark.columns, bottom: mark.bottom, top: mark.top, letter: letter.columns }
 }
 

@@ -12,6 +12,7 @@ test is_clear {
   "##. ..# ..# ..#"             => false  // touching at a corner
   "# . # #"                     => false  // a dot
   "..# ... ### ... #.# #.# ###" => true   // under an acute
+  "### ... .#. ... #.# #.# ###" => true   // over a dot
   "### ... #.# #.# ### ... .#." => true   // with a dot below
   "### #.# #.# ### ... .#."     => false  // touching, with a dot below
   "###"                         => false
