@@ -23,6 +23,14 @@ pub fn Mark.is_over_letter(self) -> Bool {
 
 // How far the letter has to move to the right, before the mark is no longer too far to its right.
 pub fn Mark.overshoot(self) -> Int {
+  // A letter that has to move ends up under its mark, and one that's there already stays put.
+  claim if result > 0 and @columns.start < @columns.end and @letter.start < @letter.end {
+    letter = Span { start: @letter.start + result, end: @letter.end + result }
+    Mark { ..self, letter }.is_over_letter()
+  }
+
+  claim if @is_over_letter() { result == 0 }
+
   to_share_a_column = @columns.start + 1 - @letter.end
   to_reach_the_middle = (@columns.start + @columns.end).floor_div(2) - @letter.end
   max(0, max(to_share_a_column, to_reach_the_middle))

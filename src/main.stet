@@ -62,15 +62,21 @@ fn outputs_for(regular: Font, styled: [Derived], options: Options) -> List<Outpu
 }
 
 fn save_all(outputs: [Output], folder: Path, font_path: Path) {
+  // Nothing is saved at a path that leads to the regular font.
+  claim before io.save(path, _, _) { io.is_same_file(font_path, path) returned false }
+
   io.make_folders(folder)
-  for output in outputs {
-    if io.is_same_file(font_path, "{folder}/{output.name}") {
-      fail WouldReplaceFont { name: output.name }
-    }
+  paths = outputs.map(output => path_in(folder, output.name))
+  for done, path in paths {
+    invariant every index in 0..done { io.is_same_file(font_path, paths[index]) returned false }
+
+    if io.is_same_file(font_path, path) { fail WouldReplaceFont { name: outputs[done].name } }
   }
 
-  for output in outputs { io.save("{folder}/{output.name}", output.contents) }
+  for index, path in paths { io.save(path, outputs[index].contents) }
 }
+
+fn path_in(folder: Path, name: Str) -> Path { "{folder}/{name}" }
 
 fn complain(exit_code: u8, message: Str) -> u8 {
   io.report(exit_code, "macrons: {system.unquoted_line(message)}")

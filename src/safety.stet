@@ -45,3 +45,9 @@ pub fn stands_apart(letter: Drawing, line: Drawing) -> Bool {
   together = shape_of(letter.overlaid(line).pixels)
   together.pieces == alone.pieces + shape_of(line.pixels).pieces and together.holes == alone.holes
 }
+
+pub spec fn gains_only_line(regular: Drawing, underlined: Drawing, line: Drawing) -> Bool {
+  before = shape_of(regular.pixels)
+  after = shape_of(underlined.pixels)
+  after.pieces == before.pieces + shape_of(line.pixels).pieces and after.holes == before.holes
+}

@@ -4,7 +4,9 @@ import ./combining { Vowel, vowel_letters }
 import ./drawing { Drawing }
 import ./font { Font, Glyph, Weight, fits_in_font }
 import ./macron { combining_macron, has_clear_macron, needs_macron }
-import ./safety { Reason, harm, stands_apart }
+import ./safety {
+  Reason, gains_only_line, harm, has_mark_over_letter, is_same_letter, stands_apart,
+}
 import ./slant { RowsPerStep, slant }
 import ./underline
 
@@ -19,9 +21,19 @@ pub data Derived {
 }
 
 pub fn derive(regular: Font, style: Style, settings: Settings) -> Derived {
+  claim result.font.glyphs.size == regular.glyphs.size, result.refusals.size == regular.glyphs.size
+  claim every index, glyph in regular.glyphs {
+    is_fair_outcome(glyph, style, settings, result.font.glyphs[index], result.refusals[index])
+  }
+
   vowels = styled_vowels(regular, style, settings)
   var glyphs = List<Glyph>(), refusals = List<Reason?>()
-  for glyph in regular.glyphs {
+  for done, glyph in regular.glyphs {
+    invariant glyphs.size == done and refusals.size == done
+    invariant every index in 0..done {
+      is_fair_outcome(regular.glyphs[index], style, settings, glyphs[index], refusals[index])
+    }
+
     (drawing, refusal) = style_glyph(glyph, style, settings, vowels)
     glyphs.push(Glyph { name: glyph.name, code: glyph.code, drawing })
     refusals.push(refusal)
@@ -33,6 +45,29 @@ pub fn derive(regular: Font, style: Style, settings: Settings) -> Derived {
   }
 
   Derived { style, font: Font { ..regular, descent, glyphs }, refusals }
+}
+
+// A glyph keeps its name and code. It's either safely styled, or else unchanged and refused.
+spec fn is_fair_outcome(
+  glyph: Glyph,
+  style: Style,
+  settings: Settings,
+  outcome: Glyph,
+  refusal: Reason?,
+) -> Bool {
+  if outcome.name != glyph.name or outcome.code != glyph.code { return false }
+  if refusal is not none { return outcome.drawing == glyph.drawing }
+  is_safely_styled(glyph, style, settings, outcome.drawing)
+}
+
+spec fn is_safely_styled(glyph: Glyph, style: Style, settings: Settings, styled: Drawing) -> Bool {
+  if style is :underlined {
+    line = propose(glyph.drawing, style, settings).1
+    if not line.is_blank() { return gains_only_line(glyph.drawing, styled, line) }
+  }
+
+  is_same_letter(glyph.drawing, styled)
+    and (not (glyph.code is some(code) and needs_macron(code)) or has_mark_over_letter(styled))
 }
 
 fn styled_vowels(font: Font, style: Style, settings: Settings) -> List<Vowel> {
@@ -49,6 +84,12 @@ fn style_glyph(
   settings: Settings,
   vowels: [Vowel],
 ) -> (Drawing, Reason?) {
+  claim if result.1 is none {
+    is_safely_styled(glyph, style, settings, result.0)
+  } else {
+    result.0 == glyph.drawing
+  }
+
   regular = glyph.drawing
   if glyph.code is some(code) and needs_macron(code) and not has_clear_macron(regular) {
     return (regular, :unclear_macron)
