@@ -12,9 +12,32 @@
 1. Every letter has as many separate pieces and enclosed holes as it had.
 2. A small opening, such as the mouth of an e or the gaps in an m, never closes.
 3. A macron stays above its own vowel, with a blank row between them.
-4. An underline never touches a letter, whether its own or the one beside it.
+4. An underline never touches a styled letter, whether its own or the one beside it.
 5. A glyph that can't be styled safely comes out as it went in, and I'm told which it is.
 6. No glyph is lost, and my regular font is never written over.
 
 ## Other rules
 - Ink that touches at a corner is one piece. So a hole is closed by a diagonal stroke, too.
+- A macron is the widest mark above the tallest part of a glyph, if it's wider than it's tall. It's
+  found by shape, so one that's drawn in the place of an umlaut is protected too.
+- A macron is above its vowel if their columns overlap, and its middle is no more than a pixel past
+  the vowel's sides. A slanted vowel steps forward if its macron would lean further than that.
+- Bold thickens upright strokes only, since a thicker bar could fill the row under a macron.
+- Glyphs widen by different amounts, so a monospaced font comes out proportional, and box-drawing
+  characters may no longer meet.
+- An underline starts one blank row below the baseline, whatever the font's properties say. It
+  breaks once in each glyph, from a pixel before the descender to a pixel after it. A descender at
+  the edge of its glyph moves in, and the glyph widens.
+- The underlined font's descent grows if it must, to leave a blank row under the line.
+- A glyph that's left unchanged has no underline and no added room, so a styled neighbor may touch it.
+- A mark with no advance keeps none, and has no underline. If it lies on the line, it's listed.
+- A combining macron (U+0304) moves by up to two pixels, to stay above each of a, e, i, o, u and
+  their capitals that it was clear above before. If there's no such place, it's listed.
+- A glyph that moves the pen to the left, or would outgrow BDF's 16-bit numbers, is listed.
+- A font is refused if it has grays, moves the pen up or down, miscounts its glyphs, or has ink more
+  than 16,383 pixels from the pen.
+- Comments and properties are kept, and the name, weight, slant and spacing are set for the style.
+  Properties that would still describe the regular face, such as FACE_NAME, are dropped.
+- A packed font has only the first glyph of each code, and none that lacks a code. The BDF has all.
+- On the proof sheet, a character that the font lacks is an empty box.
+- Each file is saved whole, but a run that's cut off may leave some old files beside the new ones.

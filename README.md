@@ -3,6 +3,54 @@
 `macrons` derives bold, slanted and underlined bitmap fonts from one regular BDF font. It keeps
 macrons separate, and the small openings in letters clear.
 
+    stet release -o out/macrons
+    out/macrons example/kupu.bdf tmp/fonts
+    out/macrons example/kupu.bdf tmp/fonts --weight 2 --slant 3 --text 'Kia ora, e te whānau'
+
+It saves these in the folder, in place of any earlier ones:
+- `bold.bdf`, `slanted.bdf` and `underlined.bdf`, with each glyph trimmed to its ink.
+- The same three and the regular face as `.pkf` files, which take about 1 KB each for the example.
+- `proof.png`, with some text in each face, and then every glyph above its three styled forms.
+
+A glyph that can't be styled safely is left unchanged, framed on the proof sheet, and listed:
+
+    bold: 68 styled, 1 unchanged
+      U+012B imacron: the regular glyph has no macron above it with a blank row between
+
+| Option | What it sets | Default |
+|-|-|-|
+| `-w`, `--weight N` | the pixels that bold adds to a stroke, and the thickness of the underline | 1 |
+| `-s`, `--slant N` | the rows for each pixel of lean, at least 3 | 4 |
+| `-t`, `--text TEXT` | the text at the top of the proof sheet | some Māori words |
+| `-z`, `--zoom N` | how much the proof sheet is enlarged | 3 |
+
+It exits with 0 even if glyphs were listed, with 1 for a damaged font, and with 2 for a wrong option
+or a file that can't be read or saved. A font of 65,536 glyphs takes a few seconds. The proof sheet
+isn't compressed, so for a font that large use `--zoom 1`, which makes it a ninth of the size.
+
+## How far to trust it
+**Checked on every glyph, as the program runs.** A bold or slanted glyph has as many pieces and holes
+as the regular one, and as many strokes in each row. A macron is still above its vowel, with a blank
+row between. An underlined glyph has its own pieces and holes, and the line's pieces besides.
+
+**Proved.**
+- Each styled font has every glyph, with its name and code. Each has passed those checks, or else is
+  unchanged and has a reason recorded.
+- Nothing is saved at a path that led to the regular font when the saving began.
+- The columns that are chosen for an underline are all of the glyph's advance, except those of the
+  descender that was found and one on each side.
+- A mark never counts as above a letter unless their columns overlap.
+- Masking a word, and shifting pixels across two words, put every pixel in its place.
+
+**Only tested.**
+- The measuring that the checks rely on. Counting pieces and holes is compared with a flood fill,
+  and finding macrons and descenders is tried on examples.
+- That the styles pass the checks, and don't just leave glyphs unchanged. Bold and slant keep the
+  shape of every 4 by 3 picture, and of random ones up to 135 pixels wide.
+- That slanted neighbors stay apart, an underline clears its neighbor's descender, and a combining
+  macron stays above the vowel before it.
+- Reading and writing each format, the list of unchanged glyphs, and the proof sheet.
+
 ## The packed format
 A `.pkf` file is for a small device, which can search and draw it in place. Its fixed-size numbers
 are little-endian.
