@@ -38,13 +38,20 @@ test "random pictures keep their shape at any slant" (seed: u32, bottom: i8) {
   expect_same_shape(regular.pixels, slant(regular, 3 + seed % 3).pixels)
 }
 
-test "glyphs that stood apart still do" (first_seed: u32, second_seed: u32) {
+fn expect_neighbors_apart(first_seed: u32, second_seed: u32) {
   first = slant(spaced(noise(first_seed), -2), 3)
   second = slant(spaced(noise(second_seed), -2), 3)
-  both = plotted(first.advance + second.right() + 2, 12, (x, y) => {
+  right = max(first.right(), first.advance + second.right())
+  both = plotted(right + 2, 12, (x, y) => {
     has_ink(first, x - 2, y - 2) or has_ink(second, x - 2 - first.advance, y - 2)
   })
 
   expect pieces_and_holes(both).0
     == pieces_and_holes(first.pixels).0 + pieces_and_holes(second.pixels).0
 }
+
+test "glyphs that stood apart still do" (first_seed: u32, second_seed: u32) {
+  expect_neighbors_apart(first_seed, second_seed)
+}
+
+test "a tall glyph can lean right over a short one" { expect_neighbors_apart(4, 16) }
