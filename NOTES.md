@@ -19,7 +19,7 @@
 ## Other rules
 - Ink that touches at a corner is one piece. So a hole is closed by a diagonal stroke, too.
 - A macron is the widest mark above the tallest part of a glyph, if it's wider than it's tall. It's
-  found by shape, so one that's drawn in the place of an umlaut is protected too.
+  found by shape in the regular glyph, so one that's drawn in the place of an umlaut is protected too.
 - A macron is above its vowel if their columns overlap, and its middle is no more than a pixel past
   the vowel's sides. A slanted vowel steps forward if its macron would lean further than that.
 - Bold thickens upright strokes only, since a thicker bar could fill the row under a macron.

@@ -6,7 +6,14 @@ import ./drawing { Drawing }
 pub const combining_macron = '\u{304}'
 
 // A mark over a letter, with at least one blank row between them.
-pub data Mark { columns: Span, bottom: Int, top: Int, letter: Span }
+pub data Mark {
+  columns: Span,
+  bottom: Int,
+  top: Int,
+  letter: Span,
+  letter_bottom: Int,
+  letter_top: Int,
+}
 
 // Whether the mark is over the letter: they share a column, and the mark's middle is no more than a
 // pixel past the letter's first or last column. That pixel lets a macron lean with a slanted i.
@@ -36,6 +43,16 @@ pub fn Mark.overshoot(self) -> Int {
   max(0, max(to_share_a_column, to_reach_the_middle))
 }
 
+// Finds the same mark and letter in a styled glyph, by their levels, which no style changes. A new
+// search could settle on another mark, such as an accent that has leaned until it's the widest.
+pub fn Mark.measured_in(self, styled: Drawing) -> Mark? {
+  Mark {
+    ..self,
+    columns: try styled.ink_columns(@bottom, @top),
+    letter: try styled.ink_columns(@letter_bottom, @letter_top),
+  }
+}
+
 // Blank rows cut a drawing into bands. The tallest is the letter, and the widest above that is its
 // mark, or the highest if they tie. So in ȱ it's the macron, and not the dot.
 pub fn find_mark(drawing: Drawing) -> Mark? {
@@ -43,14 +60,32 @@ pub fn find_mark(drawing: Drawing) -> Mark? {
   tallest = try bands.find_max_by(band => band.top - band.bottom)
   letter = bands[tallest]
   mark = try bands[tallest + 1..].max_by(band => (band.columns.size(), band.top))
-  Mark { columns: mark.columns, bottom: mark.bottom, top: mark.top, letter: letter.columns }
+  Mark {
+    columns: mark.columns,
+    bottom: mark.bottom,
+    top: mark.top,
+    letter: letter.columns,
+    letter_bottom: letter.bottom,
+    letter_top: letter.top,
+  }
 }
 
-// Whether a flat mark stands clear above the letter. This goes by shape and not by code, so it also
-// protects the macrons of older Māori fonts, which drew them in the places of ä, ë, ï, ö and ü.
-pub fn has_clear_macron(drawing: Drawing) -> Bool {
-  find_mark(drawing) is some(mark)
-    and mark.columns.size() > mark.top - mark.bottom
+// Finds a flat mark that stands clear above the letter. This goes by shape and not by code, so it
+// also protects the macrons of older Māori fonts, which drew them in the places of ä, ë, ï, ö and
+// ü.
+pub fn find_macron(drawing: Drawing) -> Mark? {
+  mark = try find_mark(drawing)
+  if mark.columns.size() > mark.top - mark.bottom and mark.is_over_letter() { mark } else { none }
+}
+
+pub fn has_clear_macron(drawing: Drawing) -> Bool { find_macron(drawing) is not none }
+
+// Whether the regular glyph's macron, if it has one, is still over its vowel with a blank row under
+// it. A style may tilt a macron until it's no longer flat, so this doesn't ask for its shape.
+pub fn keeps_macron(regular: Drawing, styled: Drawing) -> Bool {
+  macron = find_macron(regular) else return true
+  styled.ink_columns(macron.bottom - 1, macron.bottom) is none
+    and macron.measured_in(styled) is some(mark)
     and mark.is_over_letter()
 }
 

@@ -25,6 +25,8 @@ test "a mark's position is measured from the pen" {
     bottom: 3,
     top: 4,
     letter: Span { start: 1, end: 2 },
+    letter_bottom: -1,
+    letter_top: 1,
   }
 }
 

@@ -1,6 +1,6 @@
 // Decides whether a styled glyph may be used. It measures the pixels, and trusts no style.
 import ./drawing { Drawing }
-import ./macron { find_mark, has_clear_macron }
+import ./macron { find_mark, keeps_macron }
 import ./shape { shape_of }
 
 // Why a glyph is left unchanged.
@@ -24,7 +24,7 @@ pub fn harm(regular: Drawing, styled: Drawing) -> Reason? {
   if after.pieces != before.pieces { return :changes_pieces }
   if after.holes != before.holes { return :changes_holes }
   if after.runs_by_row != before.runs_by_row { return :closes_opening }
-  if has_clear_macron(regular) and not has_mark_over_letter(styled) { return :moves_macron }
+  if not keeps_macron(regular, styled) { return :moves_macron }
   none
 }
 
@@ -34,8 +34,7 @@ pub fn has_mark_over_letter(drawing: Drawing) -> Bool {
 }
 
 pub spec fn is_same_letter(regular: Drawing, styled: Drawing) -> Bool {
-  shape_of(styled.pixels) == shape_of(regular.pixels)
-    and (not has_clear_macron(regular) or has_mark_over_letter(styled))
+  shape_of(styled.pixels) == shape_of(regular.pixels) and keeps_macron(regular, styled)
 }
 
 // Whether an underline stays out of its letter. Ink that touched would make one piece of two.

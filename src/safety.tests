@@ -18,6 +18,12 @@ test "a macron that loses its blank row is refused, even if it doesn't touch" {
   expect harm_of("###.. ..... #...# #####", "###.. ....# #...# #####") is not none
 }
 
+test "no other mark can stand in for the macron" {
+  regular = "##... ..... #.... ..... #.... #...."
+  expect harm_of(regular, "...## ..... ###.. ..... #.... #....") == :moves_macron
+  expect harm_of(regular, "##... ..... ..### ..... #.... #....") is none
+}
+
 test "an underline may not touch its letter, even at a corner" {
   stem = letter("# # #", bottom: -2)
   expect stands_apart(stem, letter("..##", bottom: -2))

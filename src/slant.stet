@@ -9,7 +9,7 @@
 import ./bitmap { Bitmap }
 import ./columns { columns_where, insert_after }
 import ./drawing { Drawing }
-import ./macron { find_mark, has_clear_macron }
+import ./macron { Mark, find_macron }
 
 // With fewer than three, the bridges of one step could touch those of the next.
 pub type RowsPerStep = Int where 3 <= it <= 32767
@@ -26,7 +26,7 @@ pub fn slant(regular: Drawing, rows_per_step: RowsPerStep) -> Drawing {
     lean(level, rows_per_step)
   })
 
-  if has_clear_macron(regular) { step_under_macron(slanted) } else { slanted }
+  if find_macron(regular) is some(macron) { step_under_macron(slanted, macron) } else { slanted }
 }
 
 // How far a level moves to the right. It's the same for every glyph, so that they lean together.
@@ -101,8 +101,8 @@ fn crowds_next_glyph(pixels: Bitmap, shear: Shear, next: Int) -> Bool {
 
 // A macron can lean right off a narrow vowel. The vowel then steps forward to stand under it.
 // Moving the macron back instead could run it into a tall letter that leans in from the left.
-fn step_under_macron(take slanted: Drawing) -> Drawing {
-  mark = find_mark(slanted) else return slanted
+fn step_under_macron(take slanted: Drawing, macron: Mark) -> Drawing {
+  mark = macron.measured_in(slanted) else panic("slanting moved a row up or down")
   distance = mark.overshoot()
   if distance == 0 { return slanted }
   var moved = move_rows(slanted, level => if level < mark.bottom { distance } else { 0 })

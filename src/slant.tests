@@ -25,6 +25,12 @@ test "a narrow vowel steps forward to stay under its macron" {
   expect slant(letter("## .. #. #. #."), 4) == Drawing(4, 1, 0, picture("## .. #. #. #."))
 }
 
+test "a vowel follows its macron, and not an accent that has leaned until it's wider" {
+  regular = letter("..## .... .#.. #... .... ..#. ..#. ..#. ..#. ..#. ..#.")
+  expect picture_text(slant(regular, 3).pixels)
+    == "..## .... .##. #... .... ..#. .#.. .#.. .#.. #... #..."
+}
+
 test "every picture of 4 by 3 keeps its shape, wherever the step falls" {
   bottom = each(1, 2)
   for number in 0..1 << 12 {

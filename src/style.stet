@@ -4,9 +4,7 @@ import ./combining { Vowel, vowel_letters }
 import ./drawing { Drawing }
 import ./font { Font, Glyph, Weight, fits_in_font }
 import ./macron { combining_macron, has_clear_macron, needs_macron }
-import ./safety {
-  Reason, gains_only_line, harm, has_mark_over_letter, is_same_letter, stands_apart,
-}
+import ./safety { Reason, gains_only_line, harm, is_same_letter, stands_apart }
 import ./slant { RowsPerStep, slant }
 import ./underline
 
@@ -67,7 +65,7 @@ spec fn is_safely_styled(glyph: Glyph, style: Style, settings: Settings, styled:
   }
 
   is_same_letter(glyph.drawing, styled)
-    and (not (glyph.code is some(code) and needs_macron(code)) or has_mark_over_letter(styled))
+    and (not (glyph.code is some(code) and needs_macron(code)) or has_clear_macron(glyph.drawing))
 }
 
 fn styled_vowels(font: Font, style: Style, settings: Settings) -> List<Vowel> {
