@@ -32,7 +32,8 @@
 - A glyph that's left unchanged has no underline and no added room, so a styled neighbor may touch it.
 - A mark with no advance keeps none, and has no underline. If it lies on the line, it's listed.
 - A combining macron (U+0304) moves by up to two pixels, to stay above each of a, e, i, o, u and
-  their capitals that it was clear above before. If there's no such place, it's listed.
+  their capitals that it was clear above before. If there's no such place, it's listed. One that has
+  an advance isn't moved. The vowel is measured from the baseline up, without any dot.
 - A glyph that moves the pen to the left, or would outgrow BDF's 16-bit numbers, is listed.
 - A font is refused if it has grays, moves the pen up or down, miscounts its glyphs, or has ink more
   than 16,383 pixels from the pen.

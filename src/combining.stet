@@ -1,8 +1,8 @@
 // Places marks that have no advance, and so are drawn back over the letter before them. Some text
 // spells ā that way, as an a and then a combining macron.
+import ./bitmap { Span }
 import ./drawing { Drawing }
-import ./macron { has_clear_macron }
-import ./safety { has_mark_over_letter }
+import ./macron { Levels, Mark, find_letter }
 
 pub const vowel_letters = "aeiouAEIOU"
 
@@ -11,18 +11,38 @@ pub data Vowel { regular: Drawing, styled: Drawing }
 // A style widens a glyph toward the right. A mark grows to the left instead, over its letter.
 pub fn without_advance(styled: Drawing) -> Drawing { styled.moved(-styled.advance, advance: 0) }
 
-// Vowels gain different widths, so this looks for a place that's over each of them. It leaves out
-// any vowel that the regular macron wasn't clear above.
+// Vowels gain different widths, so this looks for a place that's over each of them.
 pub fn place_macron(regular: Drawing, styled: Drawing, vowels: [Vowel]) -> Drawing? {
-  covered = vowels.filter(vowel => has_clear_macron(followed_by(vowel.regular, regular)))
   for nudge in [0, -1, 1, -2, 2] {
     placed = styled.moved(nudge, advance: 0)
-    if covered.all(vowel => has_mark_over_letter(followed_by(vowel.styled, placed))) {
-      return placed
-    }
+    if vowels.all(vowel => stays_above(vowel, regular, placed)) { return placed }
   }
 
   none
 }
 
-fn followed_by(letter: Drawing, mark: Drawing) -> Drawing { letter.overlaid(mark, letter.advance) }
+// Whether a styled macron is clear above a styled vowel, if it was in the regular font.
+//
+// The two are measured apart, so that the dot of an i isn't taken for part of the macron. The vowel
+// is measured from the baseline up, so that its underline isn't taken for part of it.
+pub fn stays_above(vowel: Vowel, regular: Drawing, styled: Drawing) -> Bool {
+  letter = find_letter(vowel.regular) else return true
+  levels = Levels {
+    bottom: regular.bottom,
+    top: regular.top(),
+    letter_bottom: max(letter.bottom, 0),
+    letter_top: letter.top,
+  }
+
+  not is_clear_above(vowel.regular, regular, levels) or is_clear_above(vowel.styled, styled, levels)
+}
+
+fn is_clear_above(vowel: Drawing, macron: Drawing, levels: Levels) -> Bool {
+  letter = vowel.ink_columns(levels.letter_bottom, levels.letter_top) else return false
+  ink = macron.ink_columns(levels.bottom, levels.top) else return false
+  columns = Span { start: vowel.advance + ink.start, end: vowel.advance + ink.end }
+  levels.letter_top < levels.bottom
+    and vowel.is_blank_level(levels.letter_top)
+    and macron.is_blank_level(levels.letter_top)
+    and Mark { columns, letter, levels }.is_over_letter()
+}

@@ -47,6 +47,8 @@ pub fn Drawing.ink_columns(self, bottom: Int, top: Int) -> Span? {
   Span { start: @left + columns.start, end: @left + columns.end }
 }
 
+pub fn Drawing.is_blank_level(self, level: Int) -> Bool { @ink_columns(level, level + 1) is none }
+
 pub fn Drawing.moved(self, distance: Int, advance: Int) -> Drawing {
   Drawing(advance, @left + distance, @bottom, @pixels)
 }

@@ -6,14 +6,10 @@ import ./drawing { Drawing }
 pub const combining_macron = '\u{304}'
 
 // A mark over a letter, with at least one blank row between them.
-pub data Mark {
-  columns: Span,
-  bottom: Int,
-  top: Int,
-  letter: Span,
-  letter_bottom: Int,
-  letter_top: Int,
-}
+pub data Mark { columns: Span, letter: Span, levels: Levels }
+
+// How high a mark and its letter stand. No style changes this.
+pub data Levels { bottom: Int, top: Int, letter_bottom: Int, letter_top: Int }
 
 // Whether the mark is over the letter: they share a column, and the mark's middle is no more than a
 // pixel past the letter's first or last column. That pixel lets a macron lean with a slanted i.
@@ -43,31 +39,37 @@ pub fn Mark.overshoot(self) -> Int {
   max(0, max(to_share_a_column, to_reach_the_middle))
 }
 
-// Finds the same mark and letter in a styled glyph, by their levels, which no style changes. A new
-// search could settle on another mark, such as an accent that has leaned until it's the widest.
+// Finds the same mark and letter in a styled glyph, by their levels. A new search could settle on
+// another mark, such as an accent that has leaned until it's the widest.
 pub fn Mark.measured_in(self, styled: Drawing) -> Mark? {
   Mark {
-    ..self,
-    columns: try styled.ink_columns(@bottom, @top),
-    letter: try styled.ink_columns(@letter_bottom, @letter_top),
+    columns: try styled.ink_columns(@levels.bottom, @levels.top),
+    letter: try styled.ink_columns(@levels.letter_bottom, @levels.letter_top),
+    levels: @levels,
   }
 }
 
-// Blank rows cut a drawing into bands. The tallest is the letter, and the widest above that is its
-// mark, or the highest if they tie. So in ȱ it's the macron, and not the dot.
+// Blank rows cut a drawing into bands. The tallest is the letter, or the lowest if they tie.
+pub fn find_letter(drawing: Drawing) -> Band? {
+  bands = bands_of(drawing)
+  bands[try find_tallest(bands)]
+}
+
+// The widest band above the letter is its mark, or the highest if they tie. So in ȱ it's the
+// macron, and not the dot.
 pub fn find_mark(drawing: Drawing) -> Mark? {
   bands = bands_of(drawing)
-  tallest = try bands.find_max_by(band => band.top - band.bottom)
+  tallest = try find_tallest(bands)
   letter = bands[tallest]
   mark = try bands[tallest + 1..].max_by(band => (band.columns.size(), band.top))
-  Mark {
-    columns: mark.columns,
+  levels = Levels {
     bottom: mark.bottom,
     top: mark.top,
-    letter: letter.columns,
     letter_bottom: letter.bottom,
     letter_top: letter.top,
   }
+
+  Mark { columns: mark.columns, letter: letter.columns, levels }
 }
 
 // Finds a flat mark that stands clear above the letter. This goes by shape and not by code, so it
@@ -75,7 +77,8 @@ pub fn find_mark(drawing: Drawing) -> Mark? {
 // ü.
 pub fn find_macron(drawing: Drawing) -> Mark? {
   mark = try find_mark(drawing)
-  if mark.columns.size() > mark.top - mark.bottom and mark.is_over_letter() { mark } else { none }
+  is_flat = mark.columns.size() > mark.levels.top - mark.levels.bottom
+  if is_flat and mark.is_over_letter() { mark } else { none }
 }
 
 pub fn has_clear_macron(drawing: Drawing) -> Bool { find_macron(drawing) is not none }
@@ -84,7 +87,7 @@ pub fn has_clear_macron(drawing: Drawing) -> Bool { find_macron(drawing) is not 
 // it. A style may tilt a macron until it's no longer flat, so this doesn't ask for its shape.
 pub fn keeps_macron(regular: Drawing, styled: Drawing) -> Bool {
   macron = find_macron(regular) else return true
-  styled.ink_columns(macron.bottom - 1, macron.bottom) is none
+  styled.is_blank_level(macron.levels.bottom - 1)
     and macron.measured_in(styled) is some(mark)
     and mark.is_over_letter()
 }
@@ -97,13 +100,15 @@ pub fn needs_macron(code: u32) -> Bool {
   parts[1..].has(Int(combining_macron))
 }
 
-type Band { columns: Span, bottom: Int, top: Int }
+pub data Band { columns: Span, bottom: Int, top: Int }
+
+fn find_tallest(bands: [Band]) -> Int? { bands.find_max_by(band => band.top - band.bottom) }
 
 // Lists the bands from the bottom up.
 fn bands_of(drawing: Drawing) -> List<Band> {
   var bands = List<Band>(), bottom = drawing.bottom
   for level in drawing.bottom..=drawing.top() {
-    if drawing.ink_columns(level, level + 1) is not none { continue }
+    if not drawing.is_blank_level(level) { continue }
     if drawing.ink_columns(bottom, level) is some(columns) {
       bands.push(Band { columns, bottom, top: level })
     }

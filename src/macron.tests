@@ -22,11 +22,8 @@ test is_clear {
 test "a mark's position is measured from the pen" {
   expect find_mark(letter("### ... ... .#. .#.", bottom: -1)) == Mark {
     columns: Span { start: 0, end: 3 },
-    bottom: 3,
-    top: 4,
     letter: Span { start: 1, end: 2 },
-    letter_bottom: -1,
-    letter_top: 1,
+    levels: Levels { bottom: 3, top: 4, letter_bottom: -1, letter_top: 1 },
   }
 }
 

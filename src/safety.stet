@@ -1,6 +1,6 @@
 // Decides whether a styled glyph may be used. It measures the pixels, and trusts no style.
 import ./drawing { Drawing }
-import ./macron { find_mark, keeps_macron }
+import ./macron { keeps_macron }
 import ./shape { shape_of }
 
 // Why a glyph is left unchanged.
@@ -26,11 +26,6 @@ pub fn harm(regular: Drawing, styled: Drawing) -> Reason? {
   if after.runs_by_row != before.runs_by_row { return :closes_opening }
   if not keeps_macron(regular, styled) { return :moves_macron }
   none
-}
-
-// A style may tilt a mark until it's no longer flat, so this doesn't ask for a macron's shape.
-pub fn has_mark_over_letter(drawing: Drawing) -> Bool {
-  find_mark(drawing) is some(mark) and mark.is_over_letter()
 }
 
 pub spec fn is_same_letter(regular: Drawing, styled: Drawing) -> Bool {

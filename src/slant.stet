@@ -105,7 +105,7 @@ fn step_under_macron(take slanted: Drawing, macron: Mark) -> Drawing {
   mark = macron.measured_in(slanted) else panic("slanting moved a row up or down")
   distance = mark.overshoot()
   if distance == 0 { return slanted }
-  var moved = move_rows(slanted, level => if level < mark.bottom { distance } else { 0 })
+  var moved = move_rows(slanted, level => if level < mark.levels.bottom { distance } else { 0 })
   moved.advance += distance
   moved
 }

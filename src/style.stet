@@ -1,6 +1,6 @@
 // Derives a styled font from a regular one, a glyph at a time.
 import ./bold { embolden }
-import ./combining { Vowel, vowel_letters }
+import ./combining { Vowel, stays_above, vowel_letters }
 import ./drawing { Drawing }
 import ./font { Font, Glyph, Weight, fits_in_font }
 import ./macron { combining_macron, has_clear_macron, needs_macron }
@@ -32,7 +32,8 @@ pub fn derive(regular: Font, style: Style, settings: Settings) -> Derived {
       is_fair_outcome(regular.glyphs[index], style, settings, glyphs[index], refusals[index])
     }
 
-    (drawing, refusal) = style_glyph(glyph, style, settings, vowels)
+    followed = if glyph.is_for(combining_macron) { vowels[..] } else { [] }
+    (drawing, refusal) = style_glyph(glyph, style, settings, followed)
     glyphs.push(Glyph { name: glyph.name, code: glyph.code, drawing })
     refusals.push(refusal)
   }
@@ -75,7 +76,8 @@ fn styled_vowels(font: Font, style: Style, settings: Settings) -> List<Vowel> {
   })
 }
 
-// Returns the styled drawing, or else the regular one and the reason.
+// Returns the styled drawing, or else the regular one and the reason. A combining macron is given
+// the vowels that it has to stay above.
 fn style_glyph(
   glyph: Glyph,
   style: Style,
@@ -98,12 +100,16 @@ fn style_glyph(
   letter = if regular.advance > 0 {
     proposed
   } else {
-    place_mark(glyph, proposed, style, vowels) catch reason { return (regular, reason) }
+    place_mark(regular, proposed, style, vowels) catch reason { return (regular, reason) }
   }
 
   if harm(regular, letter) is some(reason) { return (regular, reason) }
   if not stands_apart(letter, line) { return (regular, :meets_underline) }
   styled = letter.overlaid(line)
+  if not vowels.all(vowel => stays_above(vowel, regular, styled)) {
+    return (regular, :moves_macron)
+  }
+
   if not fits_in_font(styled) { return (regular, :too_large) }
   (styled, none)
 }
@@ -121,10 +127,9 @@ fn propose(regular: Drawing, style: Style, settings: Settings) -> (Drawing, Draw
 }
 
 // Finishes a glyph that has no advance.
-fn place_mark(glyph: Glyph, proposed: Drawing, style: Style, vowels: [Vowel]) -> Drawing {
+fn place_mark(regular: Drawing, proposed: Drawing, style: Style, vowels: [Vowel]) -> Drawing {
   // The line belongs to the letter before, so it can't break around a mark that needs room.
-  if style is :underlined and proposed != glyph.drawing { fail Reason.meets_underline }
+  if style is :underlined and proposed != regular { fail Reason.meets_underline }
   mark = combining.without_advance(proposed)
-  if not glyph.is_for(combining_macron) { return mark }
-  combining.place_macron(glyph.drawing, mark, vowels) else fail Reason.moves_macron
+  combining.place_macron(regular, mark, vowels) else fail Reason.moves_macron
 }
