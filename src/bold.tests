@@ -1,7 +1,13 @@
 import ./pictures { letter, noise, numbered, picture_text, plotted, spaced }
-import ./plain_shape { expect_same_shape }
+import ./plain_shape { expect_same_shape, has_closed_opening }
 
 fn bold(text: Str) -> Text { picture_text(embolden(letter(text), 1).pixels) }
+
+fn expect_same_letter(regular: Drawing, weight: Size) {
+  styled = embolden(regular, weight)
+  expect_same_shape(regular.pixels, styled.pixels)
+  expect not has_closed_opening(regular.pixels, styled.pixels)
+}
 
 test bold {
   "### ... .#. .#."   => "#### .... .##. .##."
@@ -18,15 +24,11 @@ test "the advance grows with the ink, and a space grows by the weight" {
 }
 
 test "every picture of 4 by 3 keeps its shape" {
-  for number in 0..1 << 12 {
-    regular = spaced(numbered(number, 4, 3))
-    expect_same_shape(regular.pixels, embolden(regular, 1).pixels)
-  }
+  for number in 0..1 << 12 { expect_same_letter(spaced(numbered(number, 4, 3)), 1) }
 }
 
 test "random pictures keep their shape at any weight" (seed: u32) {
-  regular = spaced(noise(seed))
-  expect_same_shape(regular.pixels, embolden(regular, 1 + seed % 3).pixels)
+  expect_same_letter(spaced(noise(seed)), 1 + seed % 3)
 }
 
 // Moves each pixel right by the columns that were added before it, and draws it twice.

@@ -44,3 +44,50 @@ pub fn expect_same_shape(regular: Bitmap, styled: Bitmap) {
   expect pieces_and_holes(styled) == pieces_and_holes(regular)
   expect strokes_by_row(styled) == strokes_by_row(regular)
 }
+
+// Whether an opening that faces sideways has closed, found one pixel at a time. `styled` has the
+// same rows and strokes, and stands upright.
+pub fn has_closed_opening(regular: Bitmap, styled: Bitmap) -> Bool {
+  var open_gaps = Set<(Int, Int)>()
+  for y in 0..styled.height {
+    for x in 0..styled.width {
+      if opening_at(styled, x, y) is not none { open_gaps.add(gap_at(styled, x, y)) }
+    }
+  }
+
+  for y in 0..regular.height {
+    for x in 0..regular.width {
+      rows = opening_at(regular, x, y) else continue
+      if not rows.any(row => open_gaps.has(gap_at(regular, x, row))) { return true }
+    }
+  }
+
+  false
+}
+
+// If a blank pixel has ink above and below it, with no blank row between, lists the rows between.
+pub fn opening_at(pixels: Bitmap, x: Int, y: Int) -> List<Int>? {
+  if pixels.has_ink(x, y) { return none }
+  var top = y, bottom = y
+  while not pixels.has_ink(x, top) {
+    if pixels.is_blank_row(top) { return none }
+    top -= 1
+  }
+
+  while not pixels.has_ink(x, bottom) {
+    if pixels.is_blank_row(bottom) { return none }
+    bottom += 1
+  }
+
+  List.filled_by(bottom - top - 1, index => top + 1 + index)
+}
+
+// Names the gap that a blank pixel is in, by its row and the number of strokes to its left.
+fn gap_at(pixels: Bitmap, x: Int, y: Int) -> (Int, Int) {
+  var strokes = 0
+  for left in 0..x {
+    if pixels.has_ink(left, y) and not pixels.has_ink(left + 1, y) { strokes += 1 }
+  }
+
+  (y, strokes)
+}

@@ -2,7 +2,7 @@
 //
 // A step moves a row past the one below it, which can go wrong in two ways. A stroke like / can be
 // pulled apart, so one pixel is added to bridge it. Or two strokes can meet at a corner, so the
-// column between them is doubled first.
+// column between them is doubled first. So is a notch that a bridge would fill.
 //
 //   ..#     ..##          #.#     .#..#
 //   .#.     .#..          #.#     #..#.
@@ -10,6 +10,7 @@ import ./bitmap { Bitmap }
 import ./columns { columns_where, insert_after }
 import ./drawing { Drawing }
 import ./macron { Mark, find_macron }
+import ./openings { find_openings }
 
 // With fewer than three, the bridges of one step could touch those of the next.
 pub type RowsPerStep = Int where 3 <= it <= 32767
@@ -27,6 +28,11 @@ pub fn slant(regular: Drawing, rows_per_step: RowsPerStep) -> Drawing {
   })
 
   if find_macron(regular) is some(macron) { step_under_macron(slanted, macron) } else { slanted }
+}
+
+// Moves each row back by its lean, so that what stood in one column does again.
+pub fn straighten(slanted: Drawing, rows_per_step: RowsPerStep) -> Drawing {
+  move_rows(slanted, level => -lean(level, rows_per_step))
 }
 
 // How far a level moves to the right. It's the same for every glyph, so that they lean together.
@@ -76,7 +82,16 @@ inline fn step_in(pixels: Bitmap, x: Int, y: Int) -> Step {
 }
 
 fn cramped_columns(pixels: Bitmap, shear: Shear) -> List<Int> {
-  columns_where(pixels, (x, y) => if shear.steps_at(y) { step_in(pixels, x, y).cramped } else { 0 })
+  openings = find_openings(pixels)
+  columns_where(pixels, (x, y) => {
+    if not shear.steps_at(y) { return 0 }
+    step = step_in(pixels, x, y)
+
+    // A bridge that has ink across from it fills its opening, unless that goes on beside it.
+    step.cramped
+      | (step.upper_bridges & pixels.window(x, y - 1) & ~openings.window(x - 1, y))
+      | (step.lower_bridges & pixels.window(x, y + 2) & ~openings.window(x + 1, y + 1))
+  })
 }
 
 fn bridge(pixels: Bitmap, shear: Shear) -> Bitmap {

@@ -1,8 +1,14 @@
 import ./pictures { has_ink, letter, noise, numbered, picture, picture_text, plotted, spaced }
-import ./plain_shape { expect_same_shape, pieces_and_holes }
+import ./plain_shape { expect_same_shape, has_closed_opening, pieces_and_holes }
 
 // The step comes between the third row from the bottom and the fourth.
 fn slanted(text: Str) -> Text { picture_text(slant(letter(text), 4).pixels) }
+
+fn expect_same_letter(regular: Drawing, rows_per_step: RowsPerStep) {
+  styled = slant(regular, rows_per_step)
+  expect_same_shape(regular.pixels, styled.pixels)
+  expect not has_closed_opening(regular.pixels, straighten(styled, rows_per_step).pixels)
+}
 
 test slanted {
   "# # # # # #"         => ".# .# .# #. #. #."
@@ -10,6 +16,11 @@ test slanted {
   "#.# .#. .#. .#."     => "#.# ##. #.. #.."          // bridged below it
   "#.# #.# #.# ###"     => ".#..# #..#. #..#. ####."  // widened
   "#..# #..# #..# ####" => ".#..# #..#. #..#. ####."
+}
+
+test "a notch is widened before a bridge goes into it" {
+  expect picture_text(slant(letter("## .# #.", bottom: 2), 4).pixels) == ".### ..## ##.."
+  expect picture_text(slant(letter("#.# .#. .##", bottom: 1), 4).pixels) == "#.## ##.. ###."
 }
 
 test "the baseline stays put, and a descender leans back" {
@@ -34,14 +45,12 @@ test "a vowel follows its macron, and not an accent that has leaned until it's w
 test "every picture of 4 by 3 keeps its shape, wherever the step falls" {
   bottom = each(1, 2)
   for number in 0..1 << 12 {
-    regular = spaced(numbered(number, 4, 3), bottom)
-    expect_same_shape(regular.pixels, slant(regular, 4).pixels)
+    expect_same_letter(spaced(numbered(number, 4, 3), bottom), 4)
   }
 }
 
 test "random pictures keep their shape at any slant" (seed: u32, bottom: i8) {
-  regular = spaced(noise(seed), bottom)
-  expect_same_shape(regular.pixels, slant(regular, 3 + seed % 3).pixels)
+  expect_same_letter(spaced(noise(seed), bottom), 3 + seed % 3)
 }
 
 fn expect_neighbors_apart(first_seed: u32, second_seed: u32) {
