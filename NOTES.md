@@ -18,6 +18,8 @@
 
 ## Other rules
 - Ink that touches at a corner is one piece. So a hole is closed by a diagonal stroke, too.
+- An opening that faces sideways is a stretch of blank pixels in one column, with ink at both ends
+  and no blank row in it. In a slanted glyph, the columns lean too. An opening may get narrower.
 - A macron is the widest mark above the tallest part of a glyph, if it's wider than it's tall. It's
   found by shape in the regular glyph, so one that's drawn in the place of an umlaut is protected too.
 - A macron is above its vowel if their columns overlap, and its middle is no more than a pixel past

@@ -48,6 +48,14 @@ inline fn Bitmap.word(self, index: Int, y: Int) -> u64 {
 
 pub fn Bitmap.has_ink(self, x: Int, y: Int) -> Bool { (@window(x, y) >> 63) == 1 }
 
+pub inline fn Bitmap.has_ink_in(self, columns: Span, y: Int) -> Bool {
+  for x in columns.start..columns.end by word_size {
+    if (@window(x, y) & first_pixels(columns.end - x)) != 0 { return true }
+  }
+
+  false
+}
+
 // Adds ink to some columns of row y. `word_at(offset)` gives the 64 pixels that start that far into
 // the columns.
 pub inline fn Bitmap.paint(edit self, columns: Span, y: Int, word_at: fn(Int) -> u64) {

@@ -1,6 +1,7 @@
 // Decides whether a styled glyph may be used. It measures the pixels, and trusts no style.
 import ./drawing { Drawing }
 import ./macron { keeps_macron }
+import ./openings { keeps_openings }
 import ./shape { shape_of }
 
 // Why a glyph is left unchanged.
@@ -16,20 +17,28 @@ pub table Reason  | message: Str {
 }
 
 // Returns the first way in which `styled` is a worse letter than `regular`, if there's any.
-pub fn harm(regular: Drawing, styled: Drawing) -> Reason? {
-  claim (result is none) == is_same_letter(regular, styled)
+// `upright` is the styled letter with any lean taken out, since an opening leans with its strokes.
+pub fn harm(regular: Drawing, styled: Drawing, upright: Drawing) -> Reason? {
+  claim (result is none) == is_same_letter(regular, styled, upright)
 
-  before = shape_of(regular.pixels)
-  after = shape_of(styled.pixels)
-  if after.pieces != before.pieces { return :changes_pieces }
-  if after.holes != before.holes { return :changes_holes }
-  if after.runs_by_row != before.runs_by_row { return :closes_opening }
+  // An underline leaves the letter's pixels alone, so there's no need to count them again.
+  if styled.pixels != regular.pixels {
+    before = shape_of(regular.pixels)
+    after = shape_of(styled.pixels)
+    if after.pieces != before.pieces { return :changes_pieces }
+    if after.holes != before.holes { return :changes_holes }
+    if after.runs_by_row != before.runs_by_row { return :closes_opening }
+  }
+
+  if not keeps_openings(regular.pixels, upright.pixels) { return :closes_opening }
   if not keeps_macron(regular, styled) { return :moves_macron }
   none
 }
 
-pub spec fn is_same_letter(regular: Drawing, styled: Drawing) -> Bool {
-  shape_of(styled.pixels) == shape_of(regular.pixels) and keeps_macron(regular, styled)
+pub spec fn is_same_letter(regular: Drawing, styled: Drawing, upright: Drawing) -> Bool {
+  shape_of(styled.pixels) == shape_of(regular.pixels)
+    and keeps_openings(regular.pixels, upright.pixels)
+    and keeps_macron(regular, styled)
 }
 
 // Whether an underline stays out of its letter. Ink that touched would make one piece of two.

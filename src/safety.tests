@@ -1,6 +1,8 @@
 import ./pictures { letter }
 
-fn harm_of(regular: Str, styled: Str) -> Reason? { harm(letter(regular), letter(styled)) }
+fn harm_of(regular: Str, styled: Str) -> Reason? {
+  harm(letter(regular), letter(styled), letter(styled))
+}
 
 test harm_of {
   "#.# #.# ###", "##.## ##.## #####"       => none
@@ -12,6 +14,17 @@ test harm_of {
   "## .. #. #.", "## #. #. #."             => :changes_pieces
   "## .. #. #.", "..## .... #... #..."     => :moves_macron
   "# . # #", "..# ... #.. #.."             => none  // The dot of an i may lean further.
+}
+
+test "an opening that faces sideways may narrow, but not close" {
+  e = "### #.. ### #.. ###"
+  expect harm_of(e, "#### ##.. #### ##.. ####") is none
+  expect harm_of(e, "### ### ### ### ###") == :closes_opening
+  expect harm_of(e, "### #.. ### ### ###") == :closes_opening
+  expect harm_of("### .#. ###", "#### ###. ####") == :closes_opening
+  expect harm_of("###.# #...# ###.#", "###.# ###.# ###.#") == :closes_opening
+  expect harm_of("## #. #. ##", "## ## #. ##") is none
+  expect harm_of("## #. #. ##", "## ## ## ##") == :closes_opening
 }
 
 test "a macron that loses its blank row is refused, even if it doesn't touch" {

@@ -5,7 +5,7 @@ import ./drawing { Drawing }
 import ./font { Font, Glyph, Weight, fits_in_font }
 import ./macron { combining_macron, has_clear_macron, needs_macron }
 import ./safety { Reason, gains_only_line, harm, is_same_letter, stands_apart }
-import ./slant { RowsPerStep, slant }
+import ./slant { RowsPerStep, slant, straighten }
 import ./underline
 
 pub type Style = bold | slanted | underlined
@@ -65,7 +65,7 @@ spec fn is_safely_styled(glyph: Glyph, style: Style, settings: Settings, styled:
     if not line.is_blank() { return gains_only_line(glyph.drawing, styled, line) }
   }
 
-  is_same_letter(glyph.drawing, styled)
+  is_same_letter(glyph.drawing, styled, upright(styled, style, settings))
     and (not (glyph.code is some(code) and needs_macron(code)) or has_clear_macron(glyph.drawing))
 }
 
@@ -103,7 +103,10 @@ fn style_glyph(
     place_mark(regular, proposed, style, vowels) catch reason { return (regular, reason) }
   }
 
-  if harm(regular, letter) is some(reason) { return (regular, reason) }
+  if harm(regular, letter, upright(letter, style, settings)) is some(reason) {
+    return (regular, reason)
+  }
+
   if not stands_apart(letter, line) { return (regular, :meets_underline) }
   styled = letter.overlaid(line)
   if not vowels.all(vowel => stays_above(vowel, regular, styled)) {
@@ -124,6 +127,10 @@ fn propose(regular: Drawing, style: Style, settings: Settings) -> (Drawing, Draw
       (letter, underline.line_under(letter, settings.weight))
     }
   }
+}
+
+fn upright(letter: Drawing, style: Style, settings: Settings) -> Drawing {
+  if style is :slanted { straighten(letter, settings.rows_per_step) } else { letter }
 }
 
 // Finishes a glyph that has no advance.
