@@ -24,6 +24,8 @@
   found by shape in the regular glyph, so one that's drawn in the place of an umlaut is protected too.
 - A macron is above its vowel if their columns overlap, and its middle is no more than a pixel past
   the vowel's sides. A slanted vowel steps forward if its macron would lean further than that.
+- A slanted glyph whose ink hangs back past the pen moves in by a pixel, to clear the glyph before.
+  Glyphs that reach around each other, as a mark and its letter do, may still come to touch.
 - Bold thickens upright strokes only, since a thicker bar could fill the row under a macron.
 - Glyphs widen by different amounts, so a monospaced font comes out proportional, and box-drawing
   characters may no longer meet.

@@ -123,7 +123,7 @@ pub fn Bitmap.put_row(self, y: Int, edit out: List<u8>) {
 }
 
 // Returns a word whose first `count` pixels are ink, or all 64 of them if that's more.
-inline fn first_pixels(count: Size) -> u64 {
+pub inline fn first_pixels(count: Size) -> u64 {
   claim every x in 0..64 { pixel(result, x) == (x < count) } by bits
 
   if count >= word_size { u64.max_value() } else { ~(u64.max_value() >> count) }

@@ -1,4 +1,4 @@
-import ./pictures { letter, noise, numbered, picture_text, plotted, spaced }
+import ./pictures { expect_clear_of_dots, letter, noise, numbered, picture_text, plotted, spaced }
 import ./plain_shape { expect_same_shape, has_closed_opening }
 
 fn bold(text: Str) -> Text { picture_text(embolden(letter(text), 1).pixels) }
@@ -29,6 +29,10 @@ test "every picture of 4 by 3 keeps its shape" {
 
 test "random pictures keep their shape at any weight" (seed: u32) {
   expect_same_letter(spaced(noise(seed)), 1 + seed % 3)
+}
+
+test "a random glyph stays clear of the nearest ink on each side" (seed: u32) {
+  expect_clear_of_dots(spaced(noise(seed)), drawing => embolden(drawing, 1 + seed % 3))
 }
 
 // Moves each pixel right by the columns that were added before it, and draws it twice.

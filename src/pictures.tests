@@ -57,3 +57,27 @@ pub fn spaced(pixels: Bitmap, bottom: Int = 0) -> Drawing {
 pub fn has_ink(drawing: Drawing, x: Int, level: Int) -> Bool {
   drawing.pixels.has_ink(x - drawing.left, drawing.top() - 1 - level)
 }
+
+// Whether one glyph, set after another, starts at least a blank pixel to the right of it in each
+// row, and at each corner. Glyphs that reach around each other don't count as apart.
+pub fn stand_apart(first: Drawing, second: Drawing) -> Bool {
+  for level in first.bottom..first.top() {
+    before = first.ink_columns(level, level + 1) else continue
+    after = second.ink_columns(level - 1, level + 2) else continue
+    if before.end >= first.advance + after.start { return false }
+  }
+
+  true
+}
+
+// Sets a dot as close as it can stand on each side of a glyph, at each level, and styles them both.
+pub fn expect_clear_of_dots(regular: Drawing, style: fn(Drawing) -> Drawing) {
+  styled = style(regular)
+  for level in regular.bottom - 1..=regular.top() {
+    ink = regular.ink_columns(level - 1, level + 2) else continue
+    before = Drawing(20, 20 + ink.start - 2, level, picture("#"))
+    after = Drawing(20, ink.end + 1 - regular.advance, level, picture("#"))
+    expect stand_apart(before, regular) and stand_apart(style(before), styled)
+    expect stand_apart(regular, after) and stand_apart(styled, style(after))
+  }
+}

@@ -6,7 +6,7 @@
 //
 //   ..#     ..##          #.#     .#..#
 //   .#.     .#..          #.#     #..#.
-import ./bitmap { Bitmap }
+import ./bitmap { Bitmap, first_pixels }
 import ./columns { columns_where, insert_after }
 import ./drawing { Drawing }
 import ./macron { Mark, find_macron }
@@ -17,15 +17,17 @@ pub type RowsPerStep = Int where 3 <= it <= 32767
 
 pub fn slant(regular: Drawing, rows_per_step: RowsPerStep) -> Drawing {
   if regular.is_blank() { return regular }
-  shear = Shear { rows_per_step, top_level: regular.top() - 1 }
+  shear = Shear { rows_per_step, top_level: regular.top() - 1, starts_at_pen: regular.left == 0 }
   roomy = insert_after(regular.pixels, cramped_columns(regular.pixels, shear), :repeated)
   mended = bridge(roomy, shear)
 
   var advance = regular.advance + roomy.width - regular.pixels.width
   if crowds_next_glyph(mended, shear, advance - regular.left) { advance += 1 }
-  slanted = move_rows(Drawing(advance, regular.left, regular.bottom, mended), level => {
-    lean(level, rows_per_step)
-  })
+
+  // The glyph before makes room for ink that starts at the pen, but not for ink that hangs back.
+  inset = if regular.left < 0 { 1 } else { 0 }
+  upright = Drawing(advance + inset, regular.left + inset, regular.bottom, mended)
+  slanted = move_rows(upright, level => lean(level, rows_per_step))
 
   if find_macron(regular) is some(macron) { step_under_macron(slanted, macron) } else { slanted }
 }
@@ -39,7 +41,7 @@ pub fn straighten(slanted: Drawing, rows_per_step: RowsPerStep) -> Drawing {
 // The baseline stays where it is, along with the row below it.
 fn lean(level: Int, rows_per_step: RowsPerStep) -> Int { (level + 1).floor_div(rows_per_step) }
 
-type Shear { rows_per_step: RowsPerStep, top_level: Int }
+type Shear { rows_per_step: RowsPerStep, top_level: Int, starts_at_pen: Bool }
 
 // Whether row y moves a pixel further than the row below it.
 fn Shear.steps_at(self, y: Int) -> Bool {
@@ -77,15 +79,19 @@ inline fn has_room(at: fn(Int, Int) -> u64, dx: Int, dy: Int, direction: Int) ->
   ~(ahead | new_corner)
 }
 
-inline fn step_in(pixels: Bitmap, x: Int, y: Int) -> Step {
-  plan_step((dx, dy) => pixels.window(x + dx, y + dy))
+// A bridge also has to clear the glyph before, which may have ink right up to the pen.
+inline fn step_in(pixels: Bitmap, shear: Shear, x: Int, y: Int) -> Step {
+  plan_step((dx, dy) => {
+    is_neighbor = shear.starts_at_pen and dy < 0 and x + dx < 0
+    pixels.window(x + dx, y + dy) | (if is_neighbor { first_pixels(-x - dx) } else { 0 })
+  })
 }
 
 fn cramped_columns(pixels: Bitmap, shear: Shear) -> List<Int> {
   openings = find_openings(pixels)
   columns_where(pixels, (x, y) => {
     if not shear.steps_at(y) { return 0 }
-    step = step_in(pixels, x, y)
+    step = step_in(pixels, shear, x, y)
 
     // A bridge that has ink across from it fills its opening, unless that goes on beside it.
     step.cramped
@@ -97,18 +103,19 @@ fn cramped_columns(pixels: Bitmap, shear: Shear) -> List<Int> {
 fn bridge(pixels: Bitmap, shear: Shear) -> Bitmap {
   Bitmap.from_words(pixels.width, pixels.height, (x, y) => {
     var word = pixels.window(x, y)
-    if shear.steps_at(y) { word |= step_in(pixels, x, y).upper_bridges }
-    if shear.steps_at(y - 1) { word |= step_in(pixels, x, y - 1).lower_bridges }
+    if shear.steps_at(y) { word |= step_in(pixels, shear, x, y).upper_bridges }
+    if shear.steps_at(y - 1) { word |= step_in(pixels, shear, x, y - 1).lower_bridges }
     word
   })
 }
 
-// A step also narrows the gap before the next glyph, which starts at the column `next`.
+// A step also narrows the gap before the next glyph, which starts at the column `next`. Ink that
+// hangs over that glyph, just above a step, could meet one of its bridges.
 fn crowds_next_glyph(pixels: Bitmap, shear: Shear, next: Int) -> Bool {
   for y in 0..pixels.height {
-    if shear.steps_at(y) and pixels.ink_columns(y, y + 1) is some(ink) and ink.end >= next - 1 {
-      return true
-    }
+    ink = pixels.ink_columns(y, y + 1) else continue
+    if shear.steps_at(y) and ink.end >= next - 1 { return true }
+    if shear.steps_at(y + 1) and ink.end > next { return true }
   }
 
   false

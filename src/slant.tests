@@ -1,4 +1,7 @@
-import ./pictures { has_ink, letter, noise, numbered, picture, picture_text, plotted, spaced }
+import ./pictures {
+  expect_clear_of_dots, has_ink, stand_apart, letter, noise, numbered, picture, picture_text,
+  plotted, spaced,
+}
 import ./plain_shape { expect_same_shape, has_closed_opening, pieces_and_holes }
 
 // The step comes between the third row from the bottom and the fourth.
@@ -39,7 +42,7 @@ test "a narrow vowel steps forward to stay under its macron" {
 test "a vowel follows its macron, and not an accent that has leaned until it's wider" {
   regular = letter("..## .... .#.. #... .... ..#. ..#. ..#. ..#. ..#. ..#.")
   expect picture_text(slant(regular, 3).pixels)
-    == "..## .... .##. #... .... ..#. .#.. .#.. .#.. #... #..."
+    == "..## .... ..#. ##.. .... ..#. .#.. .#.. .#.. #... #..."
 }
 
 test "every picture of 4 by 3 keeps its shape, wherever the step falls" {
@@ -70,3 +73,32 @@ test "glyphs that stood apart still do" (first_seed: u32, second_seed: u32) {
 }
 
 test "a tall glyph can lean right over a short one" { expect_neighbors_apart(4, 16) }
+
+test "a comma stays clear of a foot in the last column of the letter before" {
+  serif_a = Drawing(5, 0, 0, picture("..#.. .#.#. .###. ##.##"))
+  comma = letter(".# .# #.", bottom: -2)
+  expect stand_apart(serif_a, comma)
+  rows_per_step = each(3, 4, 5)
+  expect stand_apart(slant(serif_a, rows_per_step), slant(comma, rows_per_step))
+}
+
+// A step only acts on two rows on each side of it, and neighbors only meet at their edges.
+test "every two pictures of 2 by 4 that stood apart still do, wherever the pen is between them" {
+  pen = each(0..=4)
+  pictures = List.filled_by(1 << 8, number => numbered(number, 2, 4))
+  firsts = pictures.map(pixels => Drawing(4 + pen, 4, 1, pixels))
+  seconds = pictures.map(pixels => Drawing(8, 2 - pen, 1, pixels))
+  slanted_seconds = seconds.map(second => slant(second, 4))
+  for first in firsts {
+    slanted_first = slant(first, 4)
+    for index, second in seconds {
+      if stand_apart(first, second) { expect stand_apart(slanted_first, slanted_seconds[index]) }
+    }
+  }
+}
+
+test "a random glyph stays clear of the nearest ink on each side" (seed: u32, bottom: i8) {
+  pixels = noise(seed)
+  regular = Drawing(pixels.width + each(-1, 0, 1), each(-1, 0, 1), bottom, pixels)
+  expect_clear_of_dots(regular, drawing => slant(drawing, 3 + seed % 3))
+}
