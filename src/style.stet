@@ -3,7 +3,7 @@ import ./bold { embolden }
 import ./combining { Vowel, stays_above, vowel_letters }
 import ./drawing { Drawing }
 import ./font { Font, Glyph, Weight, fits_in_font }
-import ./macron { combining_macron, has_clear_macron, needs_macron }
+import ./macron { combining_macron, has_clear_macron, keeps_macron, needs_macron }
 import ./safety { Reason, gains_only_line, harm, is_same_letter, stands_apart }
 import ./slant { RowsPerStep, slant, straighten }
 import ./underline
@@ -60,13 +60,27 @@ spec fn is_fair_outcome(
 }
 
 spec fn is_safely_styled(glyph: Glyph, style: Style, settings: Settings, styled: Drawing) -> Bool {
-  if style is :underlined {
-    line = propose(glyph.drawing, style, settings).1
-    if not line.is_blank() { return gains_only_line(glyph.drawing, styled, line) }
+  regular = glyph.drawing
+  if glyph.code is some(code) and needs_macron(code) and not has_clear_macron(regular) {
+    return false
   }
 
-  is_same_letter(glyph.drawing, styled, upright(styled, style, settings))
-    and (not (glyph.code is some(code) and needs_macron(code)) or has_clear_macron(glyph.drawing))
+  if style is :underlined and regular.advance > 0 {
+    return is_safely_underlined(regular, settings.weight, styled)
+  }
+
+  is_same_letter(regular, styled, upright(styled, style, settings))
+}
+
+// The macron is measured twice: without the line, which could pass for part of the vowel, and with
+// it, since it could lie in the blank row.
+spec fn is_safely_underlined(regular: Drawing, weight: Weight, styled: Drawing) -> Bool {
+  letter = underline.make_room(regular, weight)
+  line = underline.line_under(letter, weight)
+  styled == letter.overlaid(line)
+    and is_same_letter(regular, letter, letter)
+    and keeps_macron(regular, styled)
+    and (line.is_blank() or gains_only_line(regular, styled, line))
 }
 
 fn styled_vowels(font: Font, style: Style, settings: Settings) -> List<Vowel> {
@@ -90,43 +104,46 @@ fn style_glyph(
     result.0 == glyph.drawing
   }
 
-  regular = glyph.drawing
-  if glyph.code is some(code) and needs_macron(code) and not has_clear_macron(regular) {
-    return (regular, :unclear_macron)
+  styled = style_safely(glyph, style, settings, vowels) catch reason {
+    return (glyph.drawing, reason)
   }
 
-  if regular.advance < 0 { return (regular, :runs_backward) }
-  (proposed, line) = propose(regular, style, settings)
-  letter = if regular.advance > 0 {
-    proposed
-  } else {
-    place_mark(regular, proposed, style, vowels) catch reason { return (regular, reason) }
-  }
-
-  if harm(regular, letter, upright(letter, style, settings)) is some(reason) {
-    return (regular, reason)
-  }
-
-  if not stands_apart(letter, line) { return (regular, :meets_underline) }
-  styled = letter.overlaid(line)
-  if not vowels.all(vowel => stays_above(vowel, regular, styled)) {
-    return (regular, :moves_macron)
-  }
-
-  if not fits_in_font(styled) { return (regular, :too_large) }
   (styled, none)
 }
 
-// Returns the styled letter and its underline, which may be blank. Neither has been checked yet.
-fn propose(regular: Drawing, style: Style, settings: Settings) -> (Drawing, Drawing) {
-  match style {
-    :bold => (embolden(regular, settings.weight), Drawing.blank(0))
-    :slanted => (slant(regular, settings.rows_per_step), Drawing.blank(0))
-    :underlined => {
-      letter = underline.make_room(regular, settings.weight)
-      (letter, underline.line_under(letter, settings.weight))
-    }
+fn style_safely(glyph: Glyph, style: Style, settings: Settings, vowels: [Vowel]) -> Drawing {
+  claim if succeeds { is_safely_styled(glyph, style, settings, result) }
+
+  regular = glyph.drawing
+  if glyph.code is some(code) and needs_macron(code) and not has_clear_macron(regular) {
+    fail Reason.unclear_macron
   }
+
+  if regular.advance < 0 { fail Reason.runs_backward }
+  proposed = propose(regular, style, settings)
+  letter = if regular.advance > 0 { proposed } else { place_mark(regular, proposed, style, vowels) }
+  if harm(regular, letter, upright(letter, style, settings)) is some(reason) { fail reason }
+  has_line = style is :underlined and regular.advance > 0
+  styled = if has_line { with_line(letter, settings.weight) } else { letter }
+  if has_line and not keeps_macron(regular, styled) { fail Reason.moves_macron }
+  if not vowels.all(vowel => stays_above(vowel, regular, styled)) { fail Reason.moves_macron }
+  if not fits_in_font(styled) { fail Reason.too_large }
+  styled
+}
+
+// Returns the styled letter, without any underline. It hasn't been checked yet.
+fn propose(regular: Drawing, style: Style, settings: Settings) -> Drawing {
+  match style {
+    :bold => embolden(regular, settings.weight)
+    :slanted => slant(regular, settings.rows_per_step)
+    :underlined => underline.make_room(regular, settings.weight)
+  }
+}
+
+fn with_line(letter: Drawing, weight: Weight) -> Drawing {
+  line = underline.line_under(letter, weight)
+  if not stands_apart(letter, line) { fail Reason.meets_underline }
+  letter.overlaid(line)
 }
 
 fn upright(letter: Drawing, style: Style, settings: Settings) -> Drawing {

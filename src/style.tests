@@ -72,3 +72,10 @@ test "a combining macron with an advance is listed if it would leave its vowel" 
   expect derive(low, :slanted, Settings {}).refusals == [none, none]
   expect derive(high, :slanted, Settings {}).refusals == [none, :moves_macron]
 }
+
+test "a glyph is listed if the underline would run through the row under its macron" {
+  sunken = Drawing(9, 3, -4, picture("### ... .#. .#."))
+  regular = font_of([('ī', sunken)])
+  derived = derive(regular, :underlined, Settings {})
+  expect derived.font.glyphs == regular.glyphs and derived.refusals == [:moves_macron]
+}
