@@ -4,7 +4,7 @@ import ./bitmap { Span }
 import ./drawing { Drawing }
 import ./macron { Levels, Mark, find_letter }
 
-pub const vowel_letters = "aeiouAEIOU"
+pub const vowel_letters: List<Char> = ['a', 'e', 'i', 'o', 'u', 'A', 'E', 'I', 'O', 'U']
 
 pub data Vowel { regular: Drawing, styled: Drawing }
 

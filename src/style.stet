@@ -24,6 +24,13 @@ pub fn derive(regular: Font, style: Style, settings: Settings) -> Derived {
     is_fair_outcome(glyph, style, settings, result.font.glyphs[index], result.refusals[index])
   }
 
+  // A combining macron that isn't refused stays above each vowel, as that is in the new font.
+  claim every index, glyph in regular.glyphs {
+    if glyph.is_for(combining_macron) and result.refusals[index] is none {
+      stays_above_vowels(regular, result.font.glyphs, index)
+    }
+  }
+
   vowels = styled_vowels(regular, style, settings)
   var glyphs = List<Glyph>(), refusals = List<Reason?>()
   for done, glyph in regular.glyphs {
@@ -32,8 +39,23 @@ pub fn derive(regular: Font, style: Style, settings: Settings) -> Derived {
       is_fair_outcome(regular.glyphs[index], style, settings, glyphs[index], refusals[index])
     }
 
-    followed = if glyph.is_for(combining_macron) { vowels[..] } else { [] }
-    (drawing, refusal) = style_glyph(glyph, style, settings, followed)
+    invariant every index in 0..done {
+      if not regular.glyphs[index].is_for(combining_macron) {
+        glyphs[index].drawing == style_glyph(regular.glyphs[index], style, settings, []).0
+      } else {
+        refusals[index] is not none
+          or vowels.all(
+            vowel => stays_above(vowel, regular.glyphs[index].drawing, glyphs[index].drawing)
+          )
+      }
+    }
+
+    (drawing, refusal) = if glyph.is_for(combining_macron) {
+      style_glyph(glyph, style, settings, vowels)
+    } else {
+      style_glyph(glyph, style, settings, [])
+    }
+
     glyphs.push(Glyph { name: glyph.name, code: glyph.code, drawing })
     refusals.push(refusal)
   }
@@ -83,8 +105,27 @@ spec fn is_safely_underlined(regular: Drawing, weight: Weight, styled: Drawing) 
     and (line.is_blank() or gains_only_line(regular, styled, line))
 }
 
+spec fn stays_above_vowels(regular: Font, styled: [Glyph], macron: Int) -> Bool {
+  every character in vowel_letters {
+    if regular.find(character) is some(at) {
+      vowel = Vowel { regular: regular.glyphs[at].drawing, styled: styled[at].drawing }
+      stays_above(vowel, regular.glyphs[macron].drawing, styled[macron].drawing)
+    }
+  }
+}
+
 fn styled_vowels(font: Font, style: Style, settings: Settings) -> List<Vowel> {
-  vowel_letters.char_list().filter_map(character => {
+  claim every character in vowel_letters {
+    if font.find(character) is some(at) {
+      glyph = font.glyphs[at]
+      result.has(Vowel {
+        regular: glyph.drawing,
+        styled: style_glyph(glyph, style, settings, []).0,
+      })
+    }
+  }
+
+  vowel_letters.filter_map(character => {
     glyph = font.glyphs[try font.find(character)]
     Vowel { regular: glyph.drawing, styled: style_glyph(glyph, style, settings, []).0 }
   })
@@ -100,6 +141,7 @@ fn style_glyph(
 ) -> (Drawing, Reason?) {
   claim if result.1 is none {
     is_safely_styled(glyph, style, settings, result.0)
+      and vowels.all(vowel => stays_above(vowel, glyph.drawing, result.0))
   } else {
     result.0 == glyph.drawing
   }
@@ -113,6 +155,9 @@ fn style_glyph(
 
 fn style_safely(glyph: Glyph, style: Style, settings: Settings, vowels: [Vowel]) -> Drawing {
   claim if succeeds { is_safely_styled(glyph, style, settings, result) }
+  claim if succeeds {
+    vowels.all(vowel => stays_above(vowel, glyph.drawing, result))
+  }
 
   regular = glyph.drawing
   if glyph.code is some(code) and needs_macron(code) and not has_clear_macron(regular) {
