@@ -14,7 +14,7 @@ import ./png
 import ./report
 import ./sheet
 import ./slant { RowsPerStep }
-import ./style { Derived, Settings, Style, derive }
+import ./style { Derived, Settings, Style, derive, is_fairly_derived }
 
 // Derives bold, slanted and underlined fonts from a regular BDF font, keeping its macrons clear.
 data Options {
@@ -39,16 +39,69 @@ type WouldReplaceFont { name: Text }
 
 data Output { name: Text, contents: List<u8> }
 
+// Nothing is saved at a path that leads to the font that was read, and no file changes another way.
+claim before io.save(path, _, _) {
+  every io.read(font_path, _) returned _ { io.is_same_file(font_path, path) returned false }
+}
+
+claim never uses files except [files.read, io.make_folders, io.save]
+
 fn run(font_path: Path, folder: Path, options: Options) {
-  regular = read_font(io.read(font_path))
-  settings = Settings { weight: options.weight, rows_per_step: options.slant }
-  var styled = Style.all.map(style => derive(regular, style, settings))
-  for edit derived in styled { naming.rename(edit derived.font, derived.style) }
+  claim if succeeds {
+    any io.read(from, _) returned file {
+      from == font_path and is_published(read_font(file), folder, options)
+    }
+  }
+
+  publish(read_font(io.read(font_path)), font_path, folder, options)
+}
+
+fn publish(regular: Font, font_path: Path, folder: Path, options: Options) {
+  claim if succeeds { is_published(regular, folder, options) }
+
+  styled = Style.all.map(style => styled_font(regular, style, options.settings()))
   save_all(outputs_for(regular, styled, options), folder, font_path)
   for derived in styled { io.write_stdout(report.describe(derived)) }
 }
 
+// Each styled font has been saved in both formats, and its unchanged glyphs have been listed.
+spec fn is_published(regular: Font, folder: Path, options: Options) -> Bool {
+  every style in Style.all {
+    derived = styled_font(regular, style, options.settings())
+    is_saved(folder, "{style.name}.bdf", bdf_writer.write_font(derived.font))
+      and is_saved(folder, "{style.name}.pkf", packed.write_font(derived.font))
+      and any io.write_stdout(text) returned _ { text == report.describe(derived) }
+  }
+}
+
+spec fn is_saved(folder: Path, name: Str, contents: [u8]) -> Bool {
+  any io.save(path, saved, _) returned _ { path == path_in(folder, name) and saved == contents }
+}
+
+fn Options.settings(self) -> Settings { Settings { weight: @weight, rows_per_step: @slant } }
+
+fn styled_font(regular: Font, style: Style, settings: Settings) -> Derived {
+  claim result.style == style and is_fairly_derived(regular, settings, result)
+
+  var derived = derive(regular, style, settings)
+  naming.rename(edit derived.font, style)
+  derived
+}
+
 fn outputs_for(regular: Font, styled: [Derived], options: Options) -> List<Output> {
+  claim if succeeds {
+    every derived in styled {
+      result.has(Output {
+        name: "{derived.style.name}.bdf",
+        contents: bdf_writer.write_font(derived.font),
+      })
+        and result.has(Output {
+          name: "{derived.style.name}.pkf",
+          contents: packed.write_font(derived.font),
+        })
+    }
+  }
+
   var outputs: List<Output> = [Output { name: "regular.pkf", contents: packed.write_font(regular) }]
   for derived in styled {
     name = derived.style.name
@@ -64,6 +117,9 @@ fn outputs_for(regular: Font, styled: [Derived], options: Options) -> List<Outpu
 fn save_all(outputs: [Output], folder: Path, font_path: Path) {
   // Nothing is saved at a path that leads to the regular font.
   claim before io.save(path, _, _) { io.is_same_file(font_path, path) returned false }
+  claim if succeeds {
+    every output in outputs { is_saved(folder, output.name, output.contents) }
+  }
 
   io.make_folders(folder)
   paths = outputs.map(output => path_in(folder, output.name))
@@ -73,7 +129,13 @@ fn save_all(outputs: [Output], folder: Path, font_path: Path) {
     if io.is_same_file(font_path, path) { fail WouldReplaceFont { name: outputs[done].name } }
   }
 
-  for index, path in paths { io.save(path, outputs[index].contents) }
+  for done, path in paths {
+    invariant every index in 0..done {
+      is_saved(folder, outputs[index].name, outputs[index].contents)
+    }
+
+    io.save(path, outputs[done].contents)
+  }
 }
 
 fn path_in(folder: Path, name: Str) -> Path { "{folder}/{name}" }
@@ -83,6 +145,8 @@ fn complain(exit_code: u8, message: Str) -> u8 {
 }
 
 fn main() -> u8 {
+  claim if result == 0 { run returned _ or cli.report called }  // which also answers --help
+
   options = cli.read<Options>("macrons") catch e { return cli.report(e) }
   run(options.font.path(), options.folder.path(), options) catch e {
     return match e {

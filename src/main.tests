@@ -53,14 +53,13 @@ test "a vowel whose macron touches it is listed" with scenarios {
 }
 
 test "the regular font is never written over" with scenarios {
+  name = each("regular.pkf", "bold.bdf", "slanted.pkf", "underlined.bdf", "proof.png")
   with_tool(() => {
-    write_file("bold.bdf", example_file)
-    expect run_command("bold.bdf .") == CommandResult {
-      exit_code: 2,
-      stderr: "macrons: bold.bdf would replace the regular font\n",
-    }
+    write_file(name, example_file)
+    expect run_command("{name} .")
+      == CommandResult { exit_code: 2, stderr: "macrons: {name} would replace the regular font\n" }
 
-    expect saved("bold.bdf") == example_file
+    expect saved(name) == example_file
   })
 }
 

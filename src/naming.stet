@@ -22,6 +22,8 @@ const stale_properties = [
 ]
 
 pub fn rename(edit font: Font, style: Style) {
+  claim font.glyphs == old font.glyphs
+
   font.properties.retain((name, _) => not stale_properties.any(stale => stale == name))
   if not is_xlfd(font.name) { font.name.extend("-{style.name}") }
   match style {

@@ -19,17 +19,7 @@ pub data Derived {
 }
 
 pub fn derive(regular: Font, style: Style, settings: Settings) -> Derived {
-  claim result.font.glyphs.size == regular.glyphs.size, result.refusals.size == regular.glyphs.size
-  claim every index, glyph in regular.glyphs {
-    is_fair_outcome(glyph, style, settings, result.font.glyphs[index], result.refusals[index])
-  }
-
-  // A combining macron that isn't refused stays above each vowel, as that is in the new font.
-  claim every index, glyph in regular.glyphs {
-    if glyph.is_for(combining_macron) and result.refusals[index] is none {
-      stays_above_vowels(regular, result.font.glyphs, index)
-    }
-  }
+  claim result.style == style and is_fairly_derived(regular, settings, result)
 
   vowels = styled_vowels(regular, style, settings)
   var glyphs = List<Glyph>(), refusals = List<Reason?>()
@@ -66,6 +56,21 @@ pub fn derive(regular: Font, style: Style, settings: Settings) -> Derived {
   }
 
   Derived { style, font: Font { ..regular, descent, glyphs }, refusals }
+}
+
+// All that's promised of a styled font's glyphs.
+pub spec fn is_fairly_derived(regular: Font, settings: Settings, derived: Derived) -> Bool {
+  styled = derived.font.glyphs
+  styled.size == regular.glyphs.size
+    and derived.refusals.size == regular.glyphs.size
+    and every index, glyph in regular.glyphs {
+      is_fair_outcome(glyph, derived.style, settings, styled[index], derived.refusals[index])
+    }
+    and every index, glyph in regular.glyphs {
+      if glyph.is_for(combining_macron) and derived.refusals[index] is none {
+        stays_above_vowels(regular, styled, index)
+      }
+    }
 }
 
 // A glyph keeps its name and code. It's either safely styled, or else unchanged and refused.
@@ -105,6 +110,7 @@ spec fn is_safely_underlined(regular: Drawing, weight: Weight, styled: Drawing) 
     and (line.is_blank() or gains_only_line(regular, styled, line))
 }
 
+// A combining macron stays above each vowel, as that is in the new font.
 spec fn stays_above_vowels(regular: Font, styled: [Glyph], macron: Int) -> Bool {
   every character in vowel_letters {
     if regular.find(character) is some(at) {
