@@ -11,6 +11,21 @@ pub type Bitmap {
   words_per_row: Size,
   words: List<u64>,
 }
+  claim @words_per_row == @width.ceil_div(word_size), @words.size == @words_per_row * @height
+  claim every y in 0..@height {
+    every x in @width..word_size * @words_per_row { not stored_pixel(@words, @words_per_row, x, y) }
+  }
+
+// Whether there's ink at a place. The claims say what each word-level operation does in these
+// terms.
+pub spec fn Bitmap.is_ink(self, x: Int, y: Int) -> Bool {
+  0 <= x < @width and 0 <= y < @height and stored_pixel(@words, @words_per_row, x, y)
+}
+
+spec fn stored_pixel(words: [u64], words_per_row: Int, x: Int, y: Int) -> Bool {
+  at = y * words_per_row + x / 64
+  0 <= at < words.size and pixel(words[at], x % 64)
+}
 
 // The columns from `start` up to, but not including, `end`.
 pub data Span { start: Int, end: Int }
@@ -18,6 +33,11 @@ pub data Span { start: Int, end: Int }
 pub fn Span.size(self) -> Int { @end - @start }
 
 pub fn Bitmap.blank(width: Size, height: Size) -> Bitmap {
+  claim result.width == width, result.height == height
+  claim every x: Int {
+    every y: Int { not result.is_ink(x, y) }
+  }
+
   words_per_row = width.ceil_div(word_size)
   Bitmap { width, height, words_per_row, words: List.filled(words_per_row * height, u64(0)) }
 }
@@ -27,8 +47,7 @@ pub inline fn Bitmap.from_words(width: Size, height: Size, word_at: fn(Int, Int)
   var bitmap = Bitmap.blank(width, height)
   for y in 0..height {
     for index in 0..bitmap.words_per_row {
-      x = index * word_size
-      bitmap.words[y * bitmap.words_per_row + index] = word_at(x, y) & first_pixels(width - x)
+      bitmap.add_word(index, y, word_at(index * word_size, y))
     }
   }
 
@@ -37,12 +56,17 @@ pub inline fn Bitmap.from_words(width: Size, height: Size, word_at: fn(Int, Int)
 
 // Returns the 64 pixels of row y that start at column x. All that's outside the bitmap is blank.
 pub inline fn Bitmap.window(self, x: Int, y: Int) -> u64 {
+  claim every offset in 0..64 { pixel(result, offset) == @is_ink(x + offset, y) }
+
   if y < 0 or y >= @height { return 0 }
   index = x >> 6
   join_words(@word(index, y), @word(index + 1, y), x & 63)
 }
 
 inline fn Bitmap.word(self, index: Int, y: Int) -> u64 {
+  require 0 <= y < @height
+  claim every offset in 0..64 { pixel(result, offset) == @is_ink(64 * index + offset, y) }
+
   if 0 <= index < @words_per_row { @words[y * @words_per_row + index] } else { 0 }
 }
 
@@ -63,11 +87,30 @@ pub inline fn Bitmap.paint(edit self, columns: Span, y: Int, word_at: fn(Int) ->
 
   for x in columns.start..columns.end by word_size {
     pixels = word_at(x - columns.start) & first_pixels(columns.end - x)
-    at = y * @words_per_row + (x >> 6)
-    @words[at] |= join_words(0, pixels, word_size - (x & 63))
+    @add_word(x >> 6, y, join_words(0, pixels, word_size - (x & 63)))
     overflow = join_words(pixels, 0, word_size - (x & 63))
-    if overflow != 0 { @words[at + 1] |= overflow }
+    if overflow != 0 { @add_word((x >> 6) + 1, y, overflow) }
   }
+}
+
+// All ink is added here, which keeps it from going past the end of its row.
+inline fn Bitmap.add_word(edit self, index: Int, y: Int, pixels: u64) {
+  require 0 <= index < @words_per_row, 0 <= y < @height
+  claim @width == old @width, @height == old @height
+  claim every x: Int {
+    every row: Int {
+      @is_ink(x, row)
+        == ((old self).is_ink(x, row)
+          or (row == y and x < @width and pixel(pixels, x - 64 * index)))
+    }
+  }
+
+  at = y * @words_per_row + index
+  mask = first_pixels(@width - index * word_size)
+  proof pixels_of_both(pixels, mask)
+  proof pixels_of_both(@words[at], pixels & mask)
+  proof rows_are_apart(@words_per_row, index, y)
+  @words[at] |= pixels & mask
 }
 
 pub fn Bitmap.fill(edit self, columns: Span, y: Int) { @paint(columns, y, _ => u64.max_value()) }
@@ -99,17 +142,82 @@ pub inline fn Bitmap.each_run(self, y: Int, visit: fn(Span)) {
 
 // Returns the columns from the first ink to the last, in the rows from `top` up to `bottom`.
 pub fn Bitmap.ink_columns(self, top: Int, bottom: Int) -> Span? {
+  claim every x: Int {
+    if @column_has_ink(x, top, bottom) { result is some(span) and span.start <= x < span.end }
+  }
+
+  claim if result is some(span) {
+    @column_has_ink(span.start, top, bottom) and @column_has_ink(span.end - 1, top, bottom)
+  }
+
   var found: Span? = none
   for index in 0..@words_per_row {
-    var ink = u64(0)
-    for y in max(top, 0)..min(bottom, @height) { ink |= @word(index, y) }
+    invariant every x in 0..64 * index {
+      if @column_has_ink(x, top, bottom) { found is some(span) and span.start <= x < span.end }
+    }
+
+    invariant if found is some(span) {
+      span.start < 64 * index
+        and @column_has_ink(span.start, top, bottom)
+        and @column_has_ink(span.end - 1, top, bottom)
+    }
+
+    ink = @merged_word(index, top, bottom)
     if ink == 0 { continue }
     x = index * word_size
-    start = found?.start else (x + ink.leading_zeros())
-    found = Span { start, end: x + word_size - ink.trailing_zeros() }
+    columns = word_columns(ink)
+    prove every column in x..x + 64 {
+      @column_has_ink(column, top, bottom) == pixel(ink, column - x)
+    }
+
+    found = Span { start: found?.start else (x + columns.start), end: x + columns.end }
   }
 
   found
+}
+
+pub spec fn Bitmap.column_has_ink(self, x: Int, top: Int, bottom: Int) -> Bool {
+  any y in top..bottom { @is_ink(x, y) }
+}
+
+// Lays one word of each row, from `top` up to `bottom`, over the others.
+inline fn Bitmap.merged_word(self, index: Int, top: Int, bottom: Int) -> u64 {
+  claim every offset in 0..64 {
+    pixel(result, offset) == @column_has_ink(64 * index + offset, top, bottom)
+  }
+
+  var ink = u64(0)
+  for y in max(top, 0)..min(bottom, @height) {
+    invariant every offset in 0..64 {
+      pixel(ink, offset) == @column_has_ink(64 * index + offset, top, y)
+    }
+
+    word = @word(index, y)
+    proof pixels_of_both(ink, word)
+    ink |= word
+  }
+
+  ink
+}
+
+inline fn word_columns(word: u64) -> Span {
+  require word != 0
+  claim pixel(word, result.start) and pixel(word, result.end - 1) by bits
+  claim every x in 0..64 {
+    if pixel(word, x) { result.start <= x < result.end }
+  } by bits
+
+  Span { start: word.leading_zeros(), end: word_size - word.trailing_zeros() }
+}
+
+proof fn pixels_of_both(first: u64, second: u64) {
+  claim every x in 0..64 {
+    pixel(first | second, x) == (pixel(first, x) or pixel(second, x))
+  } by bits
+
+  claim every x in 0..64 {
+    pixel(first & second, x) == (pixel(first, x) and pixel(second, x))
+  } by bits
 }
 
 pub fn Bitmap.is_blank_row(self, y: Int) -> Bool { @ink_columns(y, y + 1) is none }
@@ -146,3 +254,14 @@ inline fn join_words(left: u64, right: u64, offset: Int) -> u64 {
 
 // Whether a word has ink at its pixel x, counting from the left.
 pub spec fn pixel(word: u64, x: Int) -> Bool { 0 <= x < 64 and ((word >> (63 - x)) & 1) == 1 }
+
+proof fn rows_are_apart(words_per_row: Int, index: Int, y: Int) {
+  require 0 <= index < words_per_row
+  claim every row: Int {
+    if row < y { row * words_per_row + words_per_row <= y * words_per_row }
+  }
+
+  claim every row: Int {
+    if row > y { row * words_per_row >= y * words_per_row + words_per_row }
+  }
+}
