@@ -2,7 +2,7 @@
 // spells ā that way, as an a and then a combining macron.
 import ./bitmap { Span }
 import ./drawing { Drawing }
-import ./macron { Levels, Mark, find_letter }
+import ./macron { Levels, Mark, find_letter, stands_over }
 
 pub const vowel_letters: List<Char> = ['a', 'e', 'i', 'o', 'u', 'A', 'E', 'I', 'O', 'U']
 
@@ -38,6 +38,8 @@ pub fn stays_above(vowel: Vowel, regular: Drawing, styled: Drawing) -> Bool {
 }
 
 fn is_clear_above(vowel: Drawing, macron: Drawing, levels: Levels) -> Bool {
+  claim if result { stands_over(macron, vowel.advance, vowel, levels) }
+
   letter = vowel.ink_columns(levels.letter_bottom, levels.letter_top) else return false
   ink = macron.ink_columns(levels.bottom, levels.top) else return false
   columns = Span { start: vowel.advance + ink.start, end: vowel.advance + ink.end }

@@ -41,8 +41,24 @@ pub fn Drawing.is_blank(self) -> Bool { @pixels.width == 0 }
 pub fn Drawing.right(self) -> Int { @left + @pixels.width }
 pub fn Drawing.top(self) -> Int { @bottom + @pixels.height }
 
+pub spec fn Drawing.is_ink(self, x: Int, level: Int) -> Bool {
+  @pixels.is_ink(x - @left, @bottom + @pixels.height - 1 - level)
+}
+
+pub spec fn Drawing.column_has_ink(self, x: Int, bottom: Int, top: Int) -> Bool {
+  any level in bottom..top { @is_ink(x, level) }
+}
+
 // Returns the columns from the first ink to the last, at the levels from `bottom` up to `top`.
 pub fn Drawing.ink_columns(self, bottom: Int, top: Int) -> Span? {
+  claim every x: Int {
+    if @column_has_ink(x, bottom, top) { result is some(span) and span.start <= x < span.end }
+  }
+
+  claim if result is some(span) {
+    @column_has_ink(span.start, bottom, top) and @column_has_ink(span.end - 1, bottom, top)
+  }
+
   columns = try @pixels.ink_columns(@top() - top, @top() - bottom)
   Span { start: @left + columns.start, end: @left + columns.end }
 }

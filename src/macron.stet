@@ -58,6 +58,8 @@ pub fn find_letter(drawing: Drawing) -> Band? {
 // The widest band above the letter is its mark, or the highest if they tie. So in ȱ it's the
 // macron, and not the dot.
 pub fn find_mark(drawing: Drawing) -> Mark? {
+  claim if result is some(mark) { mark.levels.letter_top < mark.levels.bottom }
+
   bands = bands_of(drawing)
   tallest = try find_tallest(bands)
   letter = bands[tallest]
@@ -86,10 +88,41 @@ pub fn has_clear_macron(drawing: Drawing) -> Bool { find_macron(drawing) is not 
 // Whether the regular glyph's macron, if it has one, is still over its vowel with a blank row under
 // it. A style may tilt a macron until it's no longer flat, so this doesn't ask for its shape.
 pub fn keeps_macron(regular: Drawing, styled: Drawing) -> Bool {
+  claim if result and find_macron(regular) is some(macron) {
+    stands_over(styled, 0, styled, macron.levels)
+  }
+
   macron = find_macron(regular) else return true
   styled.is_blank_level(macron.levels.bottom - 1)
     and macron.measured_in(styled) is some(mark)
     and mark.is_over_letter()
+}
+
+// The rule for a macron, in pixels: a whole row between it and its vowel is blank, and it lies
+// neither all to the right of the vowel nor all to the left. Its pen is `offset` past the vowel's.
+pub spec fn stands_over(macron: Drawing, offset: Int, vowel: Drawing, levels: Levels) -> Bool {
+  has_blank_row = any level in levels.letter_top..levels.bottom {
+    every x: Int { not macron.is_ink(x, level) and not vowel.is_ink(x, level) }
+  }
+
+  reaches_left = any above: Int {
+    any below: Int {
+      offset + above <= below and are_inked(macron, above, vowel, below, levels)
+    }
+  }
+
+  reaches_right = any above: Int {
+    any below: Int {
+      offset + above >= below and are_inked(macron, above, vowel, below, levels)
+    }
+  }
+
+  has_blank_row and reaches_left and reaches_right
+}
+
+spec fn are_inked(macron: Drawing, above: Int, vowel: Drawing, below: Int, levels: Levels) -> Bool {
+  macron.column_has_ink(above, levels.bottom, levels.top)
+    and vowel.column_has_ink(below, levels.letter_bottom, levels.letter_top)
 }
 
 // Whether Unicode says that a character is a letter with a macron above it.
@@ -106,8 +139,17 @@ fn find_tallest(bands: [Band]) -> Int? { bands.find_max_by(band => band.top - ba
 
 // Lists the bands from the bottom up.
 fn bands_of(drawing: Drawing) -> List<Band> {
+  claim every upper in 0..result.size {
+    every lower in 0..upper { result[lower].top < result[upper].bottom }
+  }
+
   var bands = List<Band>(), bottom = drawing.bottom
-  for level in drawing.bottom..=drawing.top() {
+  for level in drawing.bottom..drawing.top() + 1 {
+    invariant bottom <= level and every band in bands { band.top < bottom }
+    invariant every upper in 0..bands.size {
+      every lower in 0..upper { bands[lower].top < bands[upper].bottom }
+    }
+
     if not drawing.is_blank_level(level) { continue }
     if drawing.ink_columns(bottom, level) is some(columns) {
       bands.push(Band { columns, bottom, top: level })
