@@ -84,13 +84,53 @@ pub inline fn Bitmap.has_ink_in(self, columns: Span, y: Int) -> Bool {
 // the columns.
 pub inline fn Bitmap.paint(edit self, columns: Span, y: Int, word_at: fn(Int) -> u64) {
   require 0 <= columns.start, columns.end <= @width, 0 <= y < @height
-
-  for x in columns.start..columns.end by word_size {
-    pixels = word_at(x - columns.start) & first_pixels(columns.end - x)
-    @add_word(x >> 6, y, join_words(0, pixels, word_size - (x & 63)))
-    overflow = join_words(pixels, 0, word_size - (x & 63))
-    if overflow != 0 { @add_word((x >> 6) + 1, y, overflow) }
+  claim @width == old @width, @height == old @height
+  claim every x: Int {
+    every row: Int {
+      @is_ink(x, row)
+        == ((old self).is_ink(x, row)
+          or (row == y
+            and columns.start <= x < columns.end
+            and row_pixel(word_at, x - columns.start)))
+    }
   }
+
+  var done = columns.start
+  while done < columns.end {
+    invariant @width == old @width, @height == old @height
+    invariant columns.start <= done, (done - columns.start) % 64 == 0
+    invariant every x: Int {
+      every row: Int {
+        @is_ink(x, row)
+          == ((old self).is_ink(x, row)
+            or (row == y
+              and columns.start <= x < min(done, columns.end)
+              and row_pixel(word_at, x - columns.start)))
+      }
+    }
+
+    proof pixels_of_both(word_at(done - columns.start), first_pixels(columns.end - done))
+    @add_window(done, y, word_at(done - columns.start) & first_pixels(columns.end - done))
+    done += word_size
+  }
+}
+
+spec fn row_pixel(word_at: fn(Int) -> u64, x: Int) -> Bool { pixel(word_at(x - x % 64), x % 64) }
+
+// Adds 64 pixels that start at any column.
+inline fn Bitmap.add_window(edit self, start: Int, y: Int, pixels: u64) {
+  require 0 <= start < @width, 0 <= y < @height
+  claim @width == old @width, @height == old @height
+  claim every x: Int {
+    every row: Int {
+      @is_ink(x, row)
+        == ((old self).is_ink(x, row) or (row == y and x < @width and pixel(pixels, x - start)))
+    }
+  }
+
+  @add_word(start >> 6, y, join_words(0, pixels, word_size - (start & 63)))
+  overflow = join_words(pixels, 0, word_size - (start & 63))
+  if overflow != 0 { @add_word((start >> 6) + 1, y, overflow) }
 }
 
 // All ink is added here, which keeps it from going past the end of its row.
@@ -113,14 +153,61 @@ inline fn Bitmap.add_word(edit self, index: Int, y: Int, pixels: u64) {
   @words[at] |= pixels & mask
 }
 
-pub fn Bitmap.fill(edit self, columns: Span, y: Int) { @paint(columns, y, _ => u64.max_value()) }
-
-// Adds another bitmap's ink, with its top left corner at (x, y).
-pub fn Bitmap.draw(edit self, source: Bitmap, x: Int, y: Int) {
-  columns = Span { start: x, end: x + source.width }
-  for row in 0..source.height {
-    @paint(columns, y + row, offset => source.window(offset, row))
+pub fn Bitmap.fill(edit self, columns: Span, y: Int) {
+  claim @width == old @width, @height == old @height
+  claim every x: Int {
+    every row: Int {
+      @is_ink(x, row)
+        == ((old self).is_ink(x, row) or (row == y and columns.start <= x < columns.end))
+    }
   }
+
+  @paint(columns, y, _ => u64.max_value())
+}
+
+// Adds another bitmap's ink, with its top left corner at (left, top).
+pub fn Bitmap.draw(edit self, source: Bitmap, left: Int, top: Int) {
+  claim @width == old @width, @height == old @height
+  claim every x: Int {
+    every y: Int {
+      @is_ink(x, y) == ((old self).is_ink(x, y) or source.is_ink(x - left, y - top))
+    }
+  }
+
+  columns = Span { start: left, end: left + source.width }
+  for row in 0..source.height {
+    invariant @width == old @width, @height == old @height
+    invariant every x: Int {
+      every y: Int {
+        @is_ink(x, y)
+          == ((old self).is_ink(x, y) or (y < top + row and source.is_ink(x - left, y - top)))
+      }
+    }
+
+    @paint(columns, top + row, offset => source.window(offset, row))
+  }
+}
+
+// Returns the part that's `width` by `height`, and has its top left corner at (left, top).
+pub fn Bitmap.cropped(self, left: Int, top: Int, width: Size, height: Size) -> Bitmap {
+  claim result.width == width, result.height == height
+  claim every x in 0..width {
+    every y in 0..height { result.is_ink(x, y) == @is_ink(left + x, top + y) }
+  }
+
+  var piece = Bitmap.blank(width, height)
+  for row in 0..height {
+    invariant piece.width == width, piece.height == height
+    invariant every x in 0..width {
+      every y in 0..height {
+        piece.is_ink(x, y) == (y < row and @is_ink(left + x, top + y))
+      }
+    }
+
+    piece.paint(Span { start: 0, end: width }, row, x => @window(left + x, top + row))
+  }
+
+  piece
 }
 
 // Calls `visit` with each unbroken run of ink in row y, from left to right.
@@ -220,7 +307,11 @@ proof fn pixels_of_both(first: u64, second: u64) {
   } by bits
 }
 
-pub fn Bitmap.is_blank_row(self, y: Int) -> Bool { @ink_columns(y, y + 1) is none }
+pub fn Bitmap.is_blank_row(self, y: Int) -> Bool {
+  claim result == every x: Int { not @is_ink(x, y) }
+
+  @ink_columns(y, y + 1) is none
+}
 
 // Appends row y as bytes of eight pixels, the leftmost in the highest bit.
 pub fn Bitmap.put_row(self, y: Int, edit out: List<u8>) {

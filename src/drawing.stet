@@ -13,10 +13,32 @@ pub type Drawing {
 }
 
 pub fn Drawing.new(advance: Int, left: Int, bottom: Int, take pixels: Bitmap) -> Drawing {
+  // Trimming leaves every pixel where it was.
+  claim result.advance == advance
+  claim every x: Int {
+    every level: Int {
+      result.is_ink(x, level) == pixels.is_ink(x - left, bottom + pixels.height - 1 - level)
+    }
+  }
+
   columns = pixels.ink_columns(0, pixels.height) else return Drawing.blank(advance)
   var first_row = 0, end_row = pixels.height
-  while pixels.is_blank_row(first_row) { first_row += 1 }
-  while pixels.is_blank_row(end_row - 1) { end_row -= 1 }
+  while pixels.is_blank_row(first_row) {
+    invariant every x: Int {
+      every y in 0..first_row { not pixels.is_ink(x, y) }
+    }
+
+    first_row += 1
+  }
+
+  while pixels.is_blank_row(end_row - 1) {
+    invariant every x: Int {
+      every y in end_row..pixels.height { not pixels.is_ink(x, y) }
+    }
+
+    end_row -= 1
+  }
+
   if columns.size() == pixels.width and end_row - first_row == pixels.height {
     return Drawing { advance, left, bottom, pixels }
   }
@@ -25,9 +47,7 @@ pub fn Drawing.new(advance: Int, left: Int, bottom: Int, take pixels: Bitmap) ->
     advance,
     left: left + columns.start,
     bottom: bottom + pixels.height - end_row,
-    pixels: Bitmap.from_words(columns.size(), end_row - first_row, (x, y) => {
-      pixels.window(columns.start + x, first_row + y)
-    }),
+    pixels: pixels.cropped(columns.start, first_row, columns.size(), end_row - first_row),
   }
 }
 
@@ -66,11 +86,23 @@ pub fn Drawing.ink_columns(self, bottom: Int, top: Int) -> Span? {
 pub fn Drawing.is_blank_level(self, level: Int) -> Bool { @ink_columns(level, level + 1) is none }
 
 pub fn Drawing.moved(self, distance: Int, advance: Int) -> Drawing {
+  claim result.advance == advance
+  claim every x: Int {
+    every level: Int { result.is_ink(x, level) == @is_ink(x - distance, level) }
+  }
+
   Drawing(advance, @left + distance, @bottom, @pixels)
 }
 
 // Adds another drawing's ink, as if its pen were `offset` pixels to the right of this one's.
 pub fn Drawing.overlaid(self, other: Drawing, offset: Int = 0) -> Drawing {
+  claim result.advance == @advance
+  claim every x: Int {
+    every level: Int {
+      result.is_ink(x, level) == (@is_ink(x, level) or other.is_ink(x - offset, level))
+    }
+  }
+
   if other.is_blank() { return self }
   left = min(@left, other.left + offset)
   bottom = min(@bottom, other.bottom)
