@@ -13,6 +13,10 @@ pub fn without_advance(styled: Drawing) -> Drawing { styled.moved(-styled.advanc
 
 // Vowels gain different widths, so this looks for a place that's over each of them.
 pub fn place_macron(regular: Drawing, styled: Drawing, vowels: [Vowel]) -> Drawing? {
+  claim if result is some(placed) {
+    any nudge in -2..=2 { placed == styled.moved(nudge, advance: 0) }
+  }
+
   for nudge in [0, -1, 1, -2, 2] {
     placed = styled.moved(nudge, advance: 0)
     if vowels.all(vowel => stays_above(vowel, regular, placed)) { return placed }

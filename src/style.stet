@@ -6,7 +6,7 @@ import ./font { Font, Glyph, Weight, fits_in_font }
 import ./macron { combining_macron, has_clear_macron, keeps_macron, needs_macron }
 import ./safety { Reason, gains_only_line, harm, is_same_letter, stands_apart }
 import ./slant { RowsPerStep, slant, straighten }
-import ./underline
+import ./underline { is_line_within, leaves_room_for_lines, never_touch }
 
 pub type Style = bold | slanted | underlined
 
@@ -87,13 +87,19 @@ spec fn is_fair_outcome(
 }
 
 spec fn is_safely_styled(glyph: Glyph, style: Style, settings: Settings, styled: Drawing) -> Bool {
+  opaque
+
   regular = glyph.drawing
   if glyph.code is some(code) and needs_macron(code) and not has_clear_macron(regular) {
     return false
   }
 
-  if style is :underlined and regular.advance > 0 {
-    return is_safely_underlined(regular, settings.weight, styled)
+  if style is :underlined {
+    if regular.advance > 0 {
+      return is_safely_underlined(regular, settings.weight, styled)
+    }
+
+    if not leaves_room_for_lines(styled, settings.weight) { return false }
   }
 
   is_same_letter(regular, styled, upright(styled, style, settings))
@@ -105,6 +111,9 @@ spec fn is_safely_underlined(regular: Drawing, weight: Weight, styled: Drawing) 
   letter = underline.make_room(regular, weight)
   line = underline.line_under(letter, weight)
   styled == letter.overlaid(line)
+    and never_touch(line, 0, letter)
+    and is_line_within(line, styled.advance, weight)
+    and leaves_room_for_lines(letter, weight)
     and is_same_letter(regular, letter, letter)
     and keeps_macron(regular, styled)
     and (line.is_blank() or gains_only_line(regular, styled, line))
@@ -203,6 +212,13 @@ fn upright(letter: Drawing, style: Style, settings: Settings) -> Drawing {
 
 // Finishes a glyph that has no advance.
 fn place_mark(regular: Drawing, proposed: Drawing, style: Style, vowels: [Vowel]) -> Drawing {
+  require regular.advance == 0
+  claim every thickness: Weight {
+    if succeeds and style is :underlined and leaves_room_for_lines(proposed, thickness) {
+      leaves_room_for_lines(result, thickness)
+    }
+  }
+
   // The line belongs to the letter before, so it can't break around a mark that needs room.
   if style is :underlined and proposed != regular { fail Reason.meets_underline }
   mark = combining.without_advance(proposed)

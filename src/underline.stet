@@ -20,6 +20,8 @@ pub fn descender(letter: Drawing, thickness: Weight) -> Span? {
 
 // Neighbors draw their lines right up to this glyph's edges, so a descender is moved in from them.
 pub fn make_room(regular: Drawing, thickness: Weight) -> Drawing {
+  claim leaves_room_for_lines(result, thickness)
+
   ink = descender(regular, thickness) else return regular
   before = max(0, 1 - ink.start)
   after = max(0, ink.end + 1 - regular.advance)
@@ -28,9 +30,28 @@ pub fn make_room(regular: Drawing, thickness: Weight) -> Drawing {
 
 // Returns the line alone.
 pub fn line_under(letter: Drawing, thickness: Weight) -> Drawing {
+  claim is_line_within(result, letter.advance, thickness) and never_touch(result, 0, letter)
+
+  parts = line_parts(letter.advance, descender(letter, thickness))
   var line = Bitmap.blank(letter.advance, thickness)
-  for columns in line_parts(letter.advance, descender(letter, thickness)) {
-    for y in 0..thickness { line.fill(columns, y) }
+  for y in 0..thickness {
+    invariant line.width == letter.advance, line.height == thickness
+    invariant every x: Int {
+      every row: Int {
+        if line.is_ink(x, row) { parts.any(part => part.start <= x < part.end) }
+      }
+    }
+
+    for columns in parts {
+      invariant line.width == letter.advance, line.height == thickness
+      invariant every x: Int {
+        every row: Int {
+          if line.is_ink(x, row) { parts.any(part => part.start <= x < part.end) }
+        }
+      }
+
+      line.fill(columns, y)
+    }
   }
 
   Drawing(letter.advance, 0, line_top - thickness, line)
@@ -48,4 +69,52 @@ fn line_parts(advance: Size, descender: Span?) -> List<Span> {
     Span { start: 0, end: min(ink.start - 1, advance) },
     Span { start: max(ink.end + 1, 0), end: advance },
   ]
+}
+
+// No pixel of the line is on or next to one of the letter, even at a corner. The line's pen is
+// `offset` pixels past the letter's.
+pub spec fn never_touch(line: Drawing, offset: Int, letter: Drawing) -> Bool {
+  every x: Int {
+    every level: Int {
+      every near_x: Int {
+        every near_level: Int {
+          if line.is_ink(x, level) and letter.is_ink(near_x, near_level) {
+            (offset + x - near_x).abs() > 1 or (level - near_level).abs() > 1
+          }
+        }
+      }
+    }
+  }
+}
+
+// A line has ink only at its own levels, and under its own glyph's advance.
+pub spec fn is_line_within(line: Drawing, advance: Int, thickness: Int) -> Bool {
+  every x: Int {
+    every level: Int {
+      if line.is_ink(x, level) {
+        0 <= x < advance and line_top - thickness <= level < line_top
+      }
+    }
+  }
+}
+
+// Any ink that's within a pixel of the line's levels is at least a pixel in from both of the edges.
+pub spec fn leaves_room_for_lines(letter: Drawing, thickness: Int) -> Bool {
+  every x: Int {
+    every level in line_top - thickness - 1..line_top + 1 {
+      if letter.is_ink(x, level) { 1 <= x < letter.advance - 1 }
+    }
+  }
+}
+
+// The line of a glyph that's anywhere before a letter, or anywhere after it, doesn't touch it.
+pub proof fn other_lines_stay_clear(
+  letter: Drawing,
+  line: Drawing,
+  offset: Int,
+  thickness: Weight,
+) {
+  require leaves_room_for_lines(letter, thickness), is_line_within(line, line.advance, thickness)
+  require offset <= -line.advance or offset >= letter.advance
+  claim never_touch(line, offset, letter)
 }
