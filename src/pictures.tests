@@ -41,6 +41,38 @@ pub fn noise(seed: u32) -> Bitmap {
   plotted(width, 1 + rng.below(12), (_, _) => rng.below(10) < density)
 }
 
+// A random vowel with a macron, and the levels that each was drawn at. It may have a narrower accent
+// between the two, which leans wider when it's slanted.
+pub data LongVowel { drawing: Drawing, vowel_levels: List<Int>, macron_level: Int }
+
+pub fn long_vowel(seed: u32) -> LongVowel {
+  var rng = random.new(seed)
+  (width, height, bottom) = (1 + rng.below(6), 4 + rng.below(6), -rng.below(4))
+  (stem, bar_width) = (rng.below(width), 2 + rng.below(4))
+  body = plotted(width, height, (x, _) => x == stem or rng.below(3) == 0)
+  var drawing = Drawing(width + rng.below(3), 0, bottom, body), level = bottom + height + 1
+  if rng.below(2) == 0 {
+    accent = plotted(2, 2, (x, y) => x != y)
+    drawing = drawing.overlaid(Drawing(0, stem - rng.below(4), level, accent))
+    level += 3
+  }
+
+  level += rng.below(3)
+  bar_left = stem - (bar_width - 2 + rng.below(3)) / 2
+  bar = Drawing(0, bar_left, level, plotted(bar_width, 1, (_, _) => true))
+  LongVowel {
+    drawing: drawing.overlaid(bar),
+    vowel_levels: List.filled_by(height, y => bottom + y),
+    macron_level: level,
+  }
+}
+
+// The columns that have ink at any of the levels.
+pub fn inked_columns(drawing: Drawing, levels: [Int]) -> List<Int> {
+  List.filled_by(drawing.pixels.width, x => drawing.left + x)
+    .filter(x => levels.any(level => has_ink(drawing, x, level)))
+}
+
 // The picture whose pixels are the bits of a number.
 pub fn numbered(number: Int, width: Size, height: Size) -> Bitmap {
   plotted(width, height, (x, y) => ((number >> (y * width + x)) & 1) == 1)

@@ -1,5 +1,5 @@
 import ./bdf_reader { read_font }
-import ./pictures { example_file, has_ink, letter, picture }
+import ./pictures { example_file, has_ink, inked_columns, letter, long_vowel, picture }
 import ./plain_shape { expect_same_shape }
 
 fn font_of(glyphs: [(Char, Drawing)]) -> Font {
@@ -78,4 +78,28 @@ test "a glyph is listed if the underline would run through the row under its mac
   regular = font_of([('ī', sunken)])
   derived = derive(regular, :underlined, Settings {})
   expect derived.font.glyphs == regular.glyphs and derived.refusals == [:moves_macron]
+}
+
+fn expect_macron_kept(seed: u32, style: Style, settings: Settings) {
+  drawn = long_vowel(seed)
+  derived = derive(font_of([('ā', drawn.drawing)]), style, settings)
+  expect derived.refusals == [none]
+
+  styled = derived.font.glyphs[0].drawing
+  letter_alone = if style is :underlined {
+    underline.make_room(drawn.drawing, settings.weight)
+  } else {
+    styled
+  }
+
+  vowel = inked_columns(letter_alone, drawn.vowel_levels)
+  macron = inked_columns(styled, [drawn.macron_level])
+  expect macron.any(x => vowel[0] <= x <= vowel[vowel.size - 1])
+  expect inked_columns(styled, [drawn.macron_level - 1]).is_empty()
+}
+
+// The test knows where it drew the macron, so it doesn't depend on finding one.
+test "random long vowels are styled, with the macron still above them" (seed: u32) {
+  amount = each(1, 2, 3)
+  expect_macron_kept(seed, each(Style.all), Settings { weight: amount, rows_per_step: 2 + amount })
 }
