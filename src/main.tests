@@ -2,7 +2,9 @@
 import server/scenarios {
   CommandResult, check_concurrent, read_file_bytes, run_command, write_file,
 }
-import ./pictures { example_file }
+import ./drawing { Drawing }
+import ./font { Glyph }
+import ./pictures { example_file, noise }
 
 fn with_tool(scene: fn()) {
   scenarios.run(main, autostart: false, files: [("kupu.bdf", example_file)], scene)
@@ -48,6 +50,39 @@ test "a vowel whose macron touches it is listed" with scenarios {
           U+012A Imacron: the regular glyph has no macron above it with a blank row between
           U+012B imacron: the regular glyph has no macron above it with a blank row between
         """)
+    }
+  })
+}
+
+// With so few codes, they repeat. A glyph of noise seldom has the macron that ā needs.
+const few_codes: List<u32?> = [none, 0x61, 0x101, 0x304]
+
+test "a saved font has every glyph, and the ones that are listed are unchanged" (seed: u32)
+    with scenarios {
+  glyphs = List.filled_by(12, index => {
+    own_seed = seed +% u32(index)
+    drawing = Drawing(Int(own_seed % 7) - 1, -1, -3, noise(own_seed))
+    Glyph { name: "glyph{index}".bytes, code: few_codes[index % 4], drawing }
+  })
+
+  with_tool(() => {
+    write_file("noise.bdf", bdf_writer.write_font(Font { ..read_font(example_file), glyphs }))
+    result = run_command("noise.bdf out -z 1")
+    expect result.exit_code == 0
+    for style in Style.all {
+      listing = result.stdout.cut_text("{style.name}: ").1 else panic("{style.name} isn't reported")
+      listed = listing.cut_text(" unchanged\n").1?.cut_text(" styled, ").0 else panic("no totals")
+      styled = read_font(saved("out/{style.name}.bdf")).glyphs
+      expect styled.map(glyph => (glyph.name, glyph.code))
+        == glyphs.map(glyph => (glyph.name, glyph.code))
+      for index, glyph in glyphs {
+        is_listed = listed.contains("glyph{index}:")
+        if is_listed { expect styled[index] == glyph }
+        if glyph.drawing.advance < 0 { expect is_listed }
+        if style is :bold and not glyph.drawing.is_blank() {
+          expect is_listed == (styled[index] == glyph)
+        }
+      }
     }
   })
 }
