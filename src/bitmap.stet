@@ -149,7 +149,6 @@ inline fn Bitmap.add_word(edit self, index: Int, y: Int, pixels: u64) {
   mask = first_pixels(@width - index * word_size)
   proof pixels_of_both(pixels, mask)
   proof pixels_of_both(@words[at], pixels & mask)
-  proof rows_are_apart(@words_per_row, index, y)
   @words[at] |= pixels & mask
 }
 
@@ -176,7 +175,6 @@ pub fn Bitmap.draw(edit self, source: Bitmap, left: Int, top: Int) {
 
   columns = Span { start: left, end: left + source.width }
   for row in 0..source.height {
-    invariant @width == old @width, @height == old @height
     invariant every x: Int {
       every y: Int {
         @is_ink(x, y)
@@ -253,10 +251,6 @@ pub fn Bitmap.ink_columns(self, top: Int, bottom: Int) -> Span? {
     if ink == 0 { continue }
     x = index * word_size
     columns = word_columns(ink)
-    prove every column in x..x + 64 {
-      @column_has_ink(column, top, bottom) == pixel(ink, column - x)
-    }
-
     found = Span { start: found?.start else (x + columns.start), end: x + columns.end }
   }
 
@@ -345,14 +339,3 @@ inline fn join_words(left: u64, right: u64, offset: Int) -> u64 {
 
 // Whether a word has ink at its pixel x, counting from the left.
 pub spec fn pixel(word: u64, x: Int) -> Bool { 0 <= x < 64 and ((word >> (63 - x)) & 1) == 1 }
-
-proof fn rows_are_apart(words_per_row: Int, index: Int, y: Int) {
-  require 0 <= index < words_per_row
-  claim every row: Int {
-    if row < y { row * words_per_row + words_per_row <= y * words_per_row }
-  }
-
-  claim every row: Int {
-    if row > y { row * words_per_row >= y * words_per_row + words_per_row }
-  }
-}

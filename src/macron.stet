@@ -146,9 +146,6 @@ fn bands_of(drawing: Drawing) -> List<Band> {
   var bands = List<Band>(), bottom = drawing.bottom
   for level in drawing.bottom..drawing.top() + 1 {
     invariant bottom <= level and every band in bands { band.top < bottom }
-    invariant every upper in 0..bands.size {
-      every lower in 0..upper { bands[lower].top < bands[upper].bottom }
-    }
 
     if not drawing.is_blank_level(level) { continue }
     if drawing.ink_columns(bottom, level) is some(columns) {

@@ -129,13 +129,7 @@ fn save_all(outputs: [Output], folder: Path, font_path: Path) {
     if io.is_same_file(font_path, path) { fail WouldReplaceFont { name: outputs[done].name } }
   }
 
-  for done, path in paths {
-    invariant every index in 0..done {
-      is_saved(folder, outputs[index].name, outputs[index].contents)
-    }
-
-    io.save(path, outputs[done].contents)
-  }
+  for done, path in paths { io.save(path, outputs[done].contents) }
 }
 
 fn path_in(folder: Path, name: Str) -> Path { "{folder}/{name}" }

@@ -41,8 +41,8 @@ pub fn noise(seed: u32) -> Bitmap {
   plotted(width, 1 + rng.below(12), (_, _) => rng.below(10) < density)
 }
 
-// A random vowel with a macron, and the levels that each was drawn at. It may have a narrower accent
-// between the two, which leans wider when it's slanted.
+// A random vowel with a macron, and the levels that each was drawn at. It may have a narrower
+// accent between the two, which leans wider when it's slanted.
 pub data LongVowel { drawing: Drawing, vowel_levels: List<Int>, macron_level: Int }
 
 pub fn long_vowel(seed: u32) -> LongVowel {
@@ -69,7 +69,8 @@ pub fn long_vowel(seed: u32) -> LongVowel {
 
 // The columns that have ink at any of the levels.
 pub fn inked_columns(drawing: Drawing, levels: [Int]) -> List<Int> {
-  List.filled_by(drawing.pixels.width, x => drawing.left + x)
+  List
+    .filled_by(drawing.pixels.width, x => drawing.left + x)
     .filter(x => levels.any(level => has_ink(drawing, x, level)))
 }
 

@@ -35,23 +35,13 @@ pub fn line_under(letter: Drawing, thickness: Weight) -> Drawing {
   parts = line_parts(letter.advance, descender(letter, thickness))
   var line = Bitmap.blank(letter.advance, thickness)
   for y in 0..thickness {
-    invariant line.width == letter.advance, line.height == thickness
     invariant every x: Int {
       every row: Int {
         if line.is_ink(x, row) { parts.any(part => part.start <= x < part.end) }
       }
     }
 
-    for columns in parts {
-      invariant line.width == letter.advance, line.height == thickness
-      invariant every x: Int {
-        every row: Int {
-          if line.is_ink(x, row) { parts.any(part => part.start <= x < part.end) }
-        }
-      }
-
-      line.fill(columns, y)
-    }
+    for columns in parts { line.fill(columns, y) }
   }
 
   Drawing(letter.advance, 0, line_top - thickness, line)
