@@ -67,8 +67,9 @@ test "a combining mark that lies on the underline is listed" {
 
 test "a combining macron with an advance is listed if it would leave its vowel" {
   stem = Drawing(3, 1, 0, picture("# #"))
-  low = font_of([('i', stem), (combining_macron, Drawing(1, -4, 3, picture("###")))])
-  high = font_of([('i', stem), (combining_macron, Drawing(1, -3, 7, picture("###")))])
+  vowel = each('a', 'e', 'i', 'o', 'u', 'A', 'E', 'I', 'O', 'U')
+  low = font_of([(vowel, stem), (combining_macron, Drawing(1, -4, 3, picture("###")))])
+  high = font_of([(vowel, stem), (combining_macron, Drawing(1, -3, 7, picture("###")))])
   expect derive(low, :slanted, Settings {}).refusals == [none, none]
   expect derive(high, :slanted, Settings {}).refusals == [none, :moves_macron]
 }
