@@ -60,6 +60,7 @@ pub inline fn Bitmap.window(self, x: Int, y: Int) -> u64 {
 
   if y < 0 or y >= @height { return 0 }
   index = x >> 6
+  if (x & 63) == 0 { return @word(index, y) }
   join_words(@word(index, y), @word(index + 1, y), x & 63)
 }
 
@@ -152,7 +153,8 @@ inline fn Bitmap.add_word(edit self, index: Int, y: Int, pixels: u64) {
   @words[at] |= pixels & mask
 }
 
-pub fn Bitmap.fill(edit self, columns: Span, y: Int) {
+pub inline fn Bitmap.fill(edit self, columns: Span, y: Int) {
+  require 0 <= columns.start, columns.end <= @width, 0 <= y < @height
   claim @width == old @width, @height == old @height
   claim every x: Int {
     every row: Int {
@@ -161,7 +163,20 @@ pub fn Bitmap.fill(edit self, columns: Span, y: Int) {
     }
   }
 
-  @paint(columns, y, _ => u64.max_value())
+  if columns.end <= columns.start { return }
+  for index in columns.start >> 6..((columns.end - 1) >> 6) + 1 {
+    invariant @width == old @width, @height == old @height
+    invariant every x: Int {
+      every row: Int {
+        @is_ink(x, row)
+          == ((old self).is_ink(x, row)
+            or (row == y and columns.start <= x < min(columns.end, 64 * index)))
+      }
+    }
+
+    start = index * word_size
+    @add_word(index, y, pixels_between(max(columns.start - start, 0), columns.end - start))
+  }
 }
 
 // Adds another bitmap's ink, with its top left corner at (left, top).
@@ -301,10 +316,21 @@ proof fn pixels_of_both(first: u64, second: u64) {
   } by bits
 }
 
-pub fn Bitmap.is_blank_row(self, y: Int) -> Bool {
+pub inline fn Bitmap.is_blank_row(self, y: Int) -> Bool {
   claim result == every x: Int { not @is_ink(x, y) }
 
-  @ink_columns(y, y + 1) is none
+  if y < 0 or y >= @height { return true }
+  for index in 0..@words_per_row {
+    invariant every x in 0..64 * index { not @is_ink(x, y) }
+
+    word = @word(index, y)
+    if word != 0 {
+      prove @is_ink(64 * index + word_columns(word).start, y)
+      return false
+    }
+  }
+
+  true
 }
 
 // Appends row y as bytes of eight pixels, the leftmost in the highest bit.
@@ -320,6 +346,12 @@ pub inline fn first_pixels(count: Size) -> u64 {
   claim every x in 0..64 { pixel(result, x) == (x < count) } by bits
 
   if count >= word_size { u64.max_value() } else { ~(u64.max_value() >> count) }
+}
+
+inline fn pixels_between(start: Size, end: Size) -> u64 {
+  claim every x in 0..64 { pixel(result, x) == (start <= x < end) } by bits
+
+  first_pixels(end) & ~first_pixels(start)
 }
 
 // Returns the 64 pixels that start `offset` pixels into two words that lie side by side.

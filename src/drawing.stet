@@ -83,7 +83,13 @@ pub fn Drawing.ink_columns(self, bottom: Int, top: Int) -> Span? {
   Span { start: @left + columns.start, end: @left + columns.end }
 }
 
-pub fn Drawing.is_blank_level(self, level: Int) -> Bool { @ink_columns(level, level + 1) is none }
+pub fn Drawing.is_blank_level(self, level: Int) -> Bool {
+  claim if result {
+    every x: Int { not @is_ink(x, level) }
+  }
+
+  @pixels.is_blank_row(@top() - 1 - level)
+}
 
 pub fn Drawing.moved(self, distance: Int, advance: Int) -> Drawing {
   claim result.advance == advance
