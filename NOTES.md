@@ -6,6 +6,8 @@
   holes, and the line never touches it.
 - **What if a macron already touches its vowel in the regular font?** No style could give it a blank
   row without redrawing the letter, so it's left unchanged in every style, and listed.
+- **Which mark is the macron, when a letter has two?** Here it's the widest. If the dots of an ǖ are
+  wider than its bar, it's the dots that are kept above the vowel.
 - **Which formats?** The spec names none. The regular font is read as BDF, and its codes as Unicode.
 
 ## Rules that must always hold
@@ -21,7 +23,7 @@
 - An opening that faces sideways is a stretch of blank pixels in one column, with ink at both ends
   and no blank row in it. In a slanted glyph, the columns lean too. An opening may get narrower.
 - A macron is the widest mark above the tallest part of a glyph, if it's wider than it's tall. It's
-  found by shape in the regular glyph, so one that's drawn in the place of an umlaut is protected too.
+  found by shape in the regular glyph, so one that's drawn in an umlaut's place is protected too.
 - A macron is above its vowel if their columns overlap, and its middle is no more than a pixel past
   the vowel's sides. A slanted vowel steps forward if its macron would lean further than that.
 - A slanted glyph whose ink hangs back past the pen moves in by a pixel, to clear the glyph before.
@@ -32,6 +34,7 @@
 - An underline starts one blank row below the baseline, whatever the font's properties say. It
   breaks once in each glyph, from a pixel before the descender to a pixel after it. A descender at
   the edge of its glyph moves in, and the glyph widens.
+- A glyph is listed if its underline would run through the blank row under its macron.
 - The underlined font's descent grows if it must, to leave a blank row under the line.
 - A glyph that's left unchanged has no underline and no added room, so a styled neighbor may touch it.
 - A mark with no advance keeps none, and has no underline. If it lies on the line, it's listed.

@@ -29,27 +29,41 @@ or a file that can't be read or saved. A font of 65,536 glyphs takes a few secon
 isn't compressed, so for a font that large use `--zoom 1`, which makes it a ninth of the size.
 
 ## How far to trust it
-**Checked on every glyph, as the program runs.** A bold or slanted glyph has as many pieces and holes
-as the regular one, and as many strokes in each row. A macron is still above its vowel, with a blank
-row between. An underlined glyph has its own pieces and holes, and the line's pieces besides.
+**Checked on every glyph, as the program runs.** A glyph that fails a check is left unchanged.
+- It has as many pieces and holes as the regular one. An underline adds its own pieces.
+- It has as many strokes in each row, and each opening that faces sideways is still there. Two that
+  face each other across one gap aren't told apart, so the check passes if either is left.
+- Its macron is still above its vowel, with a blank row between, and with any underline drawn.
+- A combining macron is still above each of a, e, i, o, u and their capitals that it was clear above.
 
 **Proved.**
 - Each styled font has every glyph, with its name and code. Each has passed those checks, or else is
-  unchanged and has a reason recorded.
-- Nothing is saved at a path that led to the regular font when the saving began.
-- The columns that are chosen for an underline are all of the glyph's advance, except those of the
-  descender that was found and one on each side.
-- A mark never counts as above a letter unless their columns overlap.
-- Masking a word, and shifting pixels across two words, put every pixel in its place.
+  unchanged and has a reason recorded. A combining macron is checked against the new font's vowels.
+- A run that succeeds has saved each of those fonts in both formats, and has printed a line for each
+  unchanged glyph. This stops at the functions that read a font, write one and word a line.
+- Nothing is saved at a path that led to the regular font when the saving began, and the program
+  changes files in no other way, except to make the folder.
+- A macron that was found and passes its check has a wholly blank row between it and its vowel, and
+  lies neither all to the left of the vowel nor all to the right.
+- No pixel of an underline touches a styled letter, even at a corner, whether its own or another in
+  the same line of text. This leaves out a glyph that's unchanged, and text that moves the pen left.
+- The columns that are chosen for an underline are all of the glyph's advance, except the
+  descender's and one on each side.
+- Drawing, trimming, moving and overlaying pictures put every pixel in its place, and the first and
+  last columns of ink are found exactly.
 
 **Only tested.**
-- The measuring that the checks rely on. Counting pieces and holes is compared with a flood fill,
-  and finding macrons and descenders is tried on examples.
+- Counting pieces, holes and strokes, and finding openings, which the checks rely on. They're tried
+  on examples, and all but the strokes are compared with versions that go a pixel at a time.
+- Which mark is the macron, which letters need one, and which vowels a combining one was clear above.
 - That the styles pass the checks, and don't just leave glyphs unchanged. Bold and slant keep the
-  shape of every 4 by 3 picture, and of random ones up to 135 pixels wide.
-- That slanted neighbors stay apart, an underline clears its neighbor's descender, and a combining
-  macron stays above the vowel before it.
-- Reading and writing each format, the list of unchanged glyphs, and the proof sheet.
+  shape of every 4 by 3 picture and of random ones up to 135 pixels wide, and every style keeps the
+  macrons of random vowels.
+- That bold or slanted neighbors stay apart, if they stood side by side without touching and both
+  were styled. That includes glyphs with no blank column between them, and ink that overhangs.
+- That the underline is drawn in all of the columns that were chosen.
+- Reading and writing each format, that no output replaces another, the wording of the list, and the
+  proof sheet.
 
 ## The packed format
 A `.pkf` file is for a small device, which can search and draw it in place. Its fixed-size numbers
