@@ -165,7 +165,6 @@ pub inline fn Bitmap.fill(edit self, columns: Span, y: Int) {
 
   if columns.end <= columns.start { return }
   for index in columns.start >> 6..((columns.end - 1) >> 6) + 1 {
-    invariant @width == old @width, @height == old @height
     invariant every x: Int {
       every row: Int {
         @is_ink(x, row)
@@ -321,8 +320,6 @@ pub inline fn Bitmap.is_blank_row(self, y: Int) -> Bool {
 
   if y < 0 or y >= @height { return true }
   for index in 0..@words_per_row {
-    invariant every x in 0..64 * index { not @is_ink(x, y) }
-
     word = @word(index, y)
     if word != 0 {
       prove @is_ink(64 * index + word_columns(word).start, y)
