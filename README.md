@@ -47,8 +47,8 @@ isn't compressed, so for a font that large use `--zoom 1`, which makes it a nint
   lies neither all to the left of the vowel nor all to the right.
 - No pixel of an underline touches a styled letter, even at a corner, whether its own or another in
   the same line of text. This leaves out a glyph that's unchanged, and text that moves the pen left.
-- The columns that are chosen for an underline are all of the glyph's advance, except the
-  descender's and one on each side.
+- The columns that are chosen for an underline are all of the glyph's advance, except those of the
+  descender that was found and one on each side.
 - Drawing, trimming, moving and overlaying pictures put every pixel in its place, and the first and
   last columns of ink are found exactly.
 
