@@ -117,3 +117,13 @@ test "mistakes are reported, and nothing is saved" with scenarios {
 test "two runs at once leave whole files" with scenarios {
   with_tool(() => check_concurrent("kupu.bdf out", "kupu.bdf out"))
 }
+
+test "a vowel whose code follows -1 is still in each saved font" with scenarios {
+  with_tool(() => {
+    write_file("other.bdf", example_file.replace("ENCODING 257", "ENCODING -1 257"))
+    expect run_command("other.bdf out").exit_code == 0
+    for style in Style.all {
+      expect read_font(saved("out/{style.name}.bdf")).find('ā') is not none
+    }
+  })
+}
