@@ -55,6 +55,11 @@ test "a glyph may have no code" {
   expect read_font(small.replace("299", "-1 299")).glyphs[0].code is none
 }
 
+test "a glyph has the code that its file gives, however that's written" (code: u32) {
+  encoding = each("{code}", "-1 {code}", "-1\t {code} ", "{code} 7")
+  expect read_font(small.replace("299", encoding)).glyphs[0].code == code
+}
+
 test "a row may be wider than a word" {
   text =
     small.replace("4 5 0 -1\nBITMAP\nE0\n00\n40\n40\n00", "70 1 0 0\nBITMAP\n8000000000000001c4")
