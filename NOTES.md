@@ -46,6 +46,7 @@
   than 16,383 pixels from the pen.
 - Comments and properties are kept, and the name, weight, slant and spacing are set for the style.
   Properties that would still describe the regular face, such as FACE_NAME, are dropped.
+- `ENCODING -1 257` is read as the code 257, as FreeType does, and is written as `ENCODING 257`.
 - A packed font has only the first glyph of each code, and none that lacks a code. The BDF has all.
 - On the proof sheet, a character that the font lacks is an empty box.
 - Each file is saved whole, but a run that's cut off may leave some old files beside the new ones.

@@ -130,7 +130,7 @@ fn read_glyph(edit lines: Lines, name: [u8], usual_advance: Metric?) -> Glyph {
   loop {
     (keyword, value) = split_keyword(lines.next())
     match keyword {
-      "ENCODING" => encoding = numbers<1>(value)[0]
+      "ENCODING" => encoding = parse_encoding(value)
       "DWIDTH" => given_advance = parse_advance(value)
       "BBX" => given_bounds = parse_bounds(value)
       "BITMAP" => break
@@ -199,6 +199,12 @@ fn parse_bounds(value: [u8]) -> Bounds {
     left: metric(left),
     bottom: metric(bottom),
   }
+}
+
+// A code that's outside Adobe's standard encoding may follow a -1. By itself, -1 means no code.
+fn parse_encoding(value: [u8]) -> Int {
+  [standard] = numbers<1>(value)
+  if standard == -1 and value.words().count() > 1 { numbers<2>(value)[1] } else { standard }
 }
 
 fn parse_advance(value: [u8]) -> Metric {

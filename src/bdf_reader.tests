@@ -52,7 +52,7 @@ test "other ways to write the same font" {
 }
 
 test "a glyph may have no code" {
-  expect read_font(small.replace("299", "-1 299")).glyphs[0].code is none
+  expect read_font(small.replace("299", each("-1", "-1 -1"))).glyphs[0].code is none
 }
 
 test "a glyph has the code that its file gives, however that's written" (code: u32) {
@@ -72,6 +72,7 @@ test problem_with {
   "8 75 75", "8 75 75 4"       => (4, :has_grays)
   "ENDPROPERTIES\n", ""        => (9, :misplaced)
   "FONT tiny\n", ""            => (9, :header_lacks)
+  "299", "-1 x"                => (12, :bad_number)
   "299", "-2"                  => (16, :bad_number)
   "DWIDTH 4 0", "DWIDTH 0 4"   => (14, :is_vertical)
   "DWIDTH 4 0", "DWIDTH 4"     => (14, :bad_number)
