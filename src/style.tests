@@ -104,3 +104,17 @@ test "random long vowels are styled, with the macron still above them" (seed: u3
   amount = each(1, 2, 3)
   expect_macron_kept(seed, each(Style.all), Settings { weight: amount, rows_per_step: 2 + amount })
 }
+
+test "a bar stays above its vowel when the dots under it are wider" {
+  regular = font_of([('ǖ', letter("...## ..... #...# ..... .#.#. .#.#. .#.#. .###."))])
+  derived = derive(regular, :slanted, Settings {})
+  styled = derived.font.glyphs[0].drawing
+  expect derived.refusals == [none]
+  expect inked_columns(styled, [7]).any(x => inked_columns(styled, [0, 1, 2, 3]).has(x))
+}
+
+// This is how DejaVu Sans comes out at 10 pixels.
+test "a vowel whose macron touches it is listed, though its dots stand clear" {
+  regular = font_of([('ṻ', letter(".#.#. ..... .###. #...# #...# #...# #...# .####"))])
+  expect derive(regular, each(Style.all), Settings {}).refusals == [:unclear_macron]
+}
