@@ -42,7 +42,8 @@ pub fn noise(seed: u32) -> Bitmap {
 }
 
 // A random vowel with a macron, and the levels that each was drawn at. It may have a narrower
-// accent between the two, which leans wider when it's slanted.
+// accent between the two, which leans wider when it's slanted. It may also have a pair of dots of
+// any width, under the macron or over it.
 pub data LongVowel { drawing: Drawing, vowel_levels: List<Int>, macron_level: Int }
 
 pub fn long_vowel(seed: u32) -> LongVowel {
@@ -57,7 +58,16 @@ pub fn long_vowel(seed: u32) -> LongVowel {
     level += 3
   }
 
+  (dot_width, dot_height, dots_place) = (1 + rng.below(2), 1 + rng.below(2), rng.below(3))
+  span = 2 * dot_width + 1 + rng.below(3)
+  dots = plotted(span, dot_height, (x, _) => x < dot_width or x >= span - dot_width)
+  if dots_place == 0 {
+    drawing = drawing.overlaid(Drawing(0, stem - span / 2, level, dots))
+    level += dot_height + 1
+  }
+
   level += rng.below(3)
+  if dots_place == 1 { drawing = drawing.overlaid(Drawing(0, stem - span / 2, level + 2, dots)) }
   bar_left = stem - (bar_width - 2 + rng.below(3)) / 2
   bar = Drawing(0, bar_left, level, plotted(bar_width, 1, (_, _) => true))
   LongVowel {

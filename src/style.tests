@@ -1,5 +1,5 @@
 import ./bdf_reader { read_font }
-import ./pictures { example_file, has_ink, inked_columns, letter, long_vowel, picture }
+import ./pictures { example_file, has_ink, inked_columns, letter, long_vowel, picture, plotted }
 import ./plain_shape { expect_same_shape }
 
 fn font_of(glyphs: [(Char, Drawing)]) -> Font {
@@ -103,6 +103,13 @@ fn expect_macron_kept(seed: u32, style: Style, settings: Settings) {
 test "random long vowels are styled, with the macron still above them" (seed: u32) {
   amount = each(1, 2, 3)
   expect_macron_kept(seed, each(Style.all), Settings { weight: amount, rows_per_step: 2 + amount })
+}
+
+test "a random long vowel is listed if no blank row is left under its macron" (seed: u32) {
+  drawn = long_vowel(seed)
+  link = Drawing(0, 0, 0, plotted(1, drawn.macron_level, (_, _) => true))
+  regular = font_of([('ā', drawn.drawing.overlaid(link))])
+  expect derive(regular, each(Style.all), Settings {}).refusals == [:unclear_macron]
 }
 
 test "a bar stays above its vowel when the dots under it are wider" {
