@@ -6,8 +6,8 @@
   holes, and the line never touches it.
 - **What if a macron already touches its vowel in the regular font?** No style could give it a blank
   row without redrawing the letter, so it's left unchanged in every style, and listed.
-- **Which mark is the macron, when a letter has two?** Here it's the widest. If the dots of an ǖ are
-  wider than its bar, it's the dots that are kept above the vowel.
+- **Which mark is the macron, when a letter has two?** Here it's the widest bar. An accent that's
+  drawn as a bar, as the acute of a small ṓ may be, can't be told from a macron.
 - **Which formats?** The spec names none. The regular font is read as BDF, and its codes as Unicode.
 
 ## Rules that must always hold
@@ -22,8 +22,10 @@
 - Ink that touches at a corner is one piece. So a hole is closed by a diagonal stroke, too.
 - An opening that faces sideways is a stretch of blank pixels in one column, with ink at both ends
   and no blank row in it. In a slanted glyph, the columns lean too. An opening may get narrower.
-- A macron is the widest mark above the tallest part of a glyph, if it's wider than it's tall. It's
-  found by shape in the regular glyph, so one that's drawn in an umlaut's place is protected too.
+- A macron is a mark above the tallest part of a glyph that's wider than it's tall. It's found by
+  shape in the regular glyph, so one that's drawn in an umlaut's place is protected too.
+- Of several marks, the macron is the widest one that has a bar: a row that's one stroke, at least
+  two pixels long and half as wide as the mark. A letter that needs a macron and has no bar is listed.
 - A macron is above its vowel if their columns overlap, and its middle is no more than a pixel past
   the vowel's sides. A slanted vowel steps forward if its macron would lean further than that.
 - A slanted glyph whose ink hangs back past the pen moves in by a pixel, to clear the glyph before.

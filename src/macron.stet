@@ -55,15 +55,18 @@ pub fn find_letter(drawing: Drawing) -> Band? {
   bands[try find_tallest(bands)]
 }
 
-// The widest band above the letter is its mark, or the highest if they tie. So in ȱ it's the
-// macron, and not the dot.
+// Of the bands above the letter, its mark is one that has a bar, if any does, and then the widest
+// and the highest. So in ǖ it's the macron, even if the dots are wider.
 pub fn find_mark(drawing: Drawing) -> Mark? {
   claim if result is some(mark) { mark.levels.letter_top < mark.levels.bottom }
 
   bands = bands_of(drawing)
   tallest = try find_tallest(bands)
   letter = bands[tallest]
-  mark = try bands[tallest + 1..].max_by(band => (band.columns.size(), band.top))
+  mark = try bands[tallest + 1..].max_by(band => {
+    (has_bar(drawing, band), band.columns.size(), band.top)
+  })
+
   levels = Levels {
     bottom: mark.bottom,
     top: mark.top,
@@ -83,7 +86,11 @@ pub fn find_macron(drawing: Drawing) -> Mark? {
   if is_flat and mark.is_over_letter() { mark } else { none }
 }
 
-pub fn has_clear_macron(drawing: Drawing) -> Bool { find_macron(drawing) is not none }
+// A flat pair of dots is kept over its letter as a macron would be, but it doesn't count as one.
+pub fn has_clear_macron(drawing: Drawing) -> Bool {
+  Mark { columns, levels, .. } = find_macron(drawing) else return false
+  has_bar(drawing, Band { columns, bottom: levels.bottom, top: levels.top })
+}
 
 // Whether the regular glyph's macron, if it has one, is still over its vowel with a blank row under
 // it. A style may tilt a macron until it's no longer flat, so this doesn't ask for its shape.
@@ -134,6 +141,22 @@ pub fn needs_macron(code: u32) -> Bool {
 }
 
 pub data Band { columns: Span, bottom: Int, top: Int }
+
+// Whether some row of a band is one stroke, of two pixels or more, across at least half of the
+// band. That's so even where a macron has run into another mark.
+fn has_bar(drawing: Drawing, band: Band) -> Bool {
+  for level in band.bottom..band.top {
+    var strokes = 0, length = 0
+    drawing.pixels.each_run(drawing.top() - 1 - level, run => {
+      strokes += 1
+      length = run.size()
+    })
+
+    if strokes == 1 and length >= 2 and 2 * length >= band.columns.size() { return true }
+  }
+
+  false
+}
 
 fn find_tallest(bands: [Band]) -> Int? { bands.find_max_by(band => band.top - band.bottom) }
 

@@ -3,20 +3,23 @@ import ./pictures { letter }
 fn is_clear(text: Str) -> Bool { has_clear_macron(letter(text)) }
 
 test is_clear {
-  "### ... #.# #.# ###"         => true
-  "### ... ... .#. .#."         => true
-  ".### .... .#.. .#.."         => true   // leaning by a pixel
-  ".#### ..... .#... .#..."     => false  // leaning by more
-  "..## .... ##.. ##.."         => false  // beside the letter
-  "### #.# #.# ###"             => false  // touching
-  "##. ..# ..# ..#"             => false  // touching at a corner
-  "# . # #"                     => false  // a dot
-  "..# ... ### ... #.# #.# ###" => true   // under an acute
-  "### ... .#. ... #.# #.# ###" => true   // over a dot
-  "### ... #.# #.# ### ... .#." => true   // with a dot below
-  "### #.# #.# ### ... .#."     => false  // touching, with a dot below
-  "###"                         => false
-  ""                            => false
+  "### ... #.# #.# ###"           => true
+  "### ... ... .#. .#."           => true
+  ".### .... .#.. .#.."           => true   // leaning by a pixel
+  ".#### ..... .#... .#..."       => false  // leaning by more
+  "..## .... ##.. ##.."           => false  // beside the letter
+  "### #.# #.# ###"               => false  // touching
+  "##. ..# ..# ..#"               => false  // touching at a corner
+  "# . # #"                       => false  // a dot
+  "..# ... ### ... #.# #.# ###"   => true   // under an acute
+  "### ... .#. ... #.# #.# ###"   => true   // over a dot
+  "#.# ... #.# #.# ###"           => false  // two dots
+  ".##. #..# .... #..# #..# ####" => true   // resting on two dots
+  "#.# ... ### #.# #.# ###"       => false  // touching, under two dots
+  "### ... #.# #.# ### ... .#."   => true   // with a dot below
+  "### #.# #.# ### ... .#."       => false  // touching, with a dot below
+  "###"                           => false
+  ""                              => false
 }
 
 test "a mark's position is measured from the pen" {

@@ -67,7 +67,10 @@ pub fn long_vowel(seed: u32) -> LongVowel {
   }
 
   level += rng.below(3)
-  if dots_place == 1 { drawing = drawing.overlaid(Drawing(0, stem - span / 2, level + 2, dots)) }
+  if dots_place == 1 {
+    drawing = drawing.overlaid(Drawing(0, stem - span / 2, level + 2, dots))
+  }
+
   bar_left = stem - (bar_width - 2 + rng.below(3)) / 2
   bar = Drawing(0, bar_left, level, plotted(bar_width, 1, (_, _) => true))
   LongVowel {
