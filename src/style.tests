@@ -125,3 +125,8 @@ test "a vowel whose macron touches it is listed, though its dots stand clear" {
   regular = font_of([('ṻ', letter(".#.#. ..... .###. #...# #...# #...# #...# .####"))])
   expect derive(regular, each(Style.all), Settings {}).refusals == [:unclear_macron]
 }
+
+test "an underline stays clear of a macron in the next line that stands above the ascent" {
+  regular = Font { ..read_font(example_file), ascent: 9 }  // The macron of Ā is in the tenth row.
+  expect derive(regular, :underlined, Settings {}).font.descent == 4
+}
