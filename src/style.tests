@@ -130,3 +130,18 @@ test "an underline stays clear of a macron in the next line that stands above th
   regular = Font { ..read_font(example_file), ascent: 9 }  // The macron of Ā is in the tenth row.
   expect derive(regular, :underlined, Settings {}).font.descent == 4
 }
+
+// Older fonts have their long vowels at codes such as that of ä.
+test "the next line's macrons never touch an underline" (seed: u32, ascent: i8, descent: i8) {
+  drawn = long_vowel(seed)
+  bar = Drawing(0, -3, drawn.macron_level, picture("###"))
+  glyph = each(('ā', drawn.drawing), ('ä', drawn.drawing), (combining_macron, bar))
+  regular = Font { ..font_of([(' ', Drawing.blank(3)), glyph]), ascent, descent }
+  font = derive(regular, :underlined, Settings { weight: each(1, 2, 3) }).font
+  line_bottom = font.glyphs[0].drawing.bottom
+  blank_rows = line_bottom - (drawn.macron_level - font.ascent - font.descent) - 1
+  expect font.ascent == ascent and font.descent >= descent and blank_rows >= 1
+
+  // The lines are no further apart than they have to be.
+  expect font.descent == descent or blank_rows == 1 or -font.descent == line_bottom - 1
+}
