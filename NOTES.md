@@ -37,7 +37,8 @@
   breaks once in each glyph, from a pixel before the descender to a pixel after it. A descender at
   the edge of its glyph moves in, and the glyph widens.
 - A glyph is listed if its underline would run through the blank row under its macron.
-- The underlined font's descent grows if it must, to leave a blank row under the line.
+- The underlined font's descent grows if it must, to leave a blank row under the line. That's above
+  the next line's macrons too, where they stand above the ascent. Other tall marks may still touch it.
 - A glyph that's left unchanged has no underline and no added room, so a styled neighbor may touch it.
 - A mark with no advance keeps none, and has no underline. If it lies on the line, it's listed.
 - A combining macron (U+0304) moves by up to two pixels, to stay above each of a, e, i, o, u and

@@ -2,8 +2,8 @@
 import ./bold { embolden }
 import ./combining { Vowel, stays_above, vowel_letters }
 import ./drawing { Drawing }
-import ./font { Font, Glyph, Weight, fits_in_font }
-import ./macron { combining_macron, has_clear_macron, keeps_macron, needs_macron }
+import ./font { Font, Glyph, Metric, Weight, fits_in_font }
+import ./macron { combining_macron, find_macron, has_clear_macron, keeps_macron, needs_macron }
 import ./safety { Reason, gains_only_line, harm, is_same_letter, stands_apart }
 import ./slant { RowsPerStep, slant, straighten }
 import ./underline { is_line_within, leaves_room_for_lines, never_touch }
@@ -50,12 +50,30 @@ pub fn derive(regular: Font, style: Style, settings: Settings) -> Derived {
     refusals.push(refusal)
   }
 
-  var descent = regular.descent
-  if style is :underlined {
-    descent = max(descent, underline.depth_needed(settings.weight))
+  descent = if style is :underlined {
+    underlined_descent(regular, settings.weight)
+  } else {
+    regular.descent
   }
 
   Derived { style, font: Font { ..regular, descent, glyphs }, refusals }
+}
+
+// Leaves a blank row between an underline and the next line of text, whose macrons may stand above
+// the ascent.
+fn underlined_descent(regular: Font, weight: Weight) -> Metric {
+  top = max(regular.ascent, regular.glyphs.filter_map(macron_top).max() else regular.ascent)
+  needed = underline.depth_needed(weight) + top - regular.ascent
+
+  // Only a font with a negative ascent can need more than BDF holds.
+  max(regular.descent, min(needed, i16.max_value()))
+}
+
+// A font of 8-bit codes may have a macron at any of them.
+fn macron_top(glyph: Glyph) -> Int? {
+  if glyph.is_for(combining_macron) { return glyph.drawing.top() }
+  code = try glyph.code
+  if code <= 0xff or needs_macron(code) { find_macron(glyph.drawing)?.levels.top } else { none }
 }
 
 // All that's promised of a styled font's glyphs.
