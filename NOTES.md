@@ -6,9 +6,17 @@
   holes, and the line never touches it.
 - **What if a macron already touches its vowel in the regular font?** No style could give it a blank
   row without redrawing the letter, so it's left unchanged in every style, and listed.
+- **Is text ever spelled with a combining macron (U+0304)?** It's less safe than ā as one character.
+  When slanted, it can touch a tall letter before an i, as in Hī. Preventing that would add room
+  before every plain i. And over a vowel that it already touches or misses, as with the example's
+  capitals, it's styled and not listed, since listing it would leave it unstyled over every vowel.
+- **May a glyph that's left unchanged be given room?** Here it isn't, so a slanted letter can lean
+  into it, as the k of kā does where that ā is listed, and a neighbor's underline can touch its tail.
+  Moving it over would keep it clear, but it would no longer come out as it went in.
 - **Which mark is the macron, when a letter has two?** Here it's the widest bar. An accent that's
   drawn as a bar, as the acute of a small ṓ may be, can't be told from a macron.
 - **Which formats?** The spec names none. The regular font is read as BDF, and its codes as Unicode.
+  In another encoding a clear macron is still found by its shape, but one that touches isn't listed.
 
 ## Rules that must always hold
 1. Every letter has as many separate pieces and enclosed holes as it had.
@@ -25,7 +33,8 @@
 - A macron is a mark above the tallest part of a glyph that's wider than it's tall. It's found by
   shape in the regular glyph, so one that's drawn in an umlaut's place is protected too.
 - Of several marks, the macron is the widest one that has a bar: a row that's one stroke, at least
-  two pixels long and half as wide as the mark. A letter that needs a macron and has no bar is listed.
+  two pixels long and half as wide as the mark. A letter that needs a macron but has no bar is
+  listed.
 - A macron is above its vowel if their columns overlap, and its middle is no more than a pixel past
   the vowel's sides. A slanted vowel steps forward if its macron would lean further than that.
 - A slanted glyph whose ink hangs back past the pen moves in by a pixel, to clear the glyph before.
@@ -38,7 +47,7 @@
   the edge of its glyph moves in, and the glyph widens.
 - A glyph is listed if its underline would run through the blank row under its macron.
 - The underlined font's descent grows if it must, to leave a blank row under the line. That's above
-  the next line's macrons too, where they stand above the ascent. Other tall marks may still touch it.
+  the next line's macrons too, where they stand above the ascent. Other tall marks may touch it.
 - A glyph that's left unchanged has no underline and no added room, so a styled neighbor may touch it.
 - A mark with no advance keeps none, and has no underline. If it lies on the line, it's listed.
 - A combining macron (U+0304) moves by up to two pixels, to stay above each of a, e, i, o, u and

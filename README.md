@@ -61,7 +61,9 @@ isn't compressed, so for a font that large use `--zoom 1`, which makes it a nint
   macrons of random vowels.
 - That bold or slanted neighbors stay apart, if they stood side by side without touching and both
   were styled. That includes glyphs with no blank column between them, and ink that overhangs.
-- That the underline is drawn in all of the columns that were chosen.
+  It leaves out a combining macron, which can touch the letter before its vowel when it's slanted.
+- That the underline is drawn in all of the columns that were chosen, and stays clear of the macrons
+  in the next line of text.
 - Reading and writing each format, that no output replaces another, the wording of the list, and the
   proof sheet.
 
