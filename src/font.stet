@@ -39,7 +39,9 @@ pub fn Font.find(self, character: Char) -> Size? {
   @glyphs.find_where(glyph => glyph.is_for(character))
 }
 
-pub fn Glyph.is_for(self, character: Char) -> Bool { @code == u32(Int(character)) }
+pub fn Glyph.is_for(self, character: Char) -> Bool { @code == code_of(character) }
+
+pub fn code_of(character: Char) -> u32 { u32(Int(character)) }
 
 // Each code in rising order, with the position of its first glyph.
 pub fn Font.coded_glyphs(self) -> List<(u32, Size)> {

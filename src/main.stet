@@ -1,7 +1,7 @@
 // macrons FONT FOLDER
 //
 // Reads the regular font, saves the styled ones and a proof sheet in the folder, and lists any
-// glyphs that were left unchanged.
+// glyphs that were left unchanged. Given a word list, it packs only the glyphs that the words need.
 import cli
 import io
 import system
@@ -15,6 +15,8 @@ import ./report
 import ./sheet
 import ./slant { RowsPerStep }
 import ./style { Derived, Settings, Style, derive, is_fairly_derived }
+import ./subset { cut_down }
+import ./word_list { BadLine, Word, WordList, face_of, read_list }
 
 // Derives bold, slanted and underlined fonts from a regular BDF font, keeping its macrons clear.
 data Options {
@@ -24,6 +26,7 @@ data Options {
   slant: RowsPerStep = 4,  // lean by one pixel for every N rows
   text: Text?,             // what to set at the top of the proof sheet
   zoom: Scale = 3,         // draw the proof sheet at N times its size
+  words: cli.File?,        // check the words in this list, and pack only the glyphs that they need
 }
 
 Options is cli.Cli {
@@ -33,43 +36,62 @@ Options is cli.Cli {
   slant as "-s --slant"
   text as "-t --text"
   zoom as "-z --zoom"
+  words as "--words FILE"
 }
 
-type WouldReplaceFont { name: Text }
+data Input { path: Path, description: Text }
+
+type WouldReplaceInput { output_name: Text, description: Text }
 
 data Output { name: Text, contents: List<u8> }
 
-// Nothing is saved at a path that leads to the font that was read, and no file changes another way.
+// Nothing is saved at a path that leads to a file that was read, and no file changes another way.
 claim before io.save(path, _, _) {
-  every io.read(font_path, _) returned _ { io.is_same_file(font_path, path) returned false }
+  every io.read(input, _) returned _ { io.is_same_file(input, path) returned false }
 }
 
 claim never uses files except [files.read, io.make_folders, io.save]
 
-fn run(font_path: Path, folder: Path, options: Options) {
+fn run(font_path: Path, list_path: Path?, folder: Path, options: Options) {
   claim if succeeds {
     any io.read(from, _) returned file {
-      from == font_path and is_published(read_font(file), folder, options)
+      from == font_path
+        and if list_path is some(wanted) {
+          any io.read(list_from, _) returned list_file {
+            list_from == wanted
+              and is_published(read_font(file), read_list(list_file), folder, options)
+          }
+        } else {
+          is_published(read_font(file), WordList.empty(), folder, options)
+        }
     }
   }
 
-  publish(read_font(io.read(font_path)), font_path, folder, options)
+  regular = read_font(io.read(font_path))
+  var inputs: List<Input> = [Input { path: font_path, description: "the regular font" }]
+  var list = WordList.empty()
+  if list_path is some(path) {
+    list = read_list(io.read(path))
+    inputs.push(Input { path, description: "the word list" })
+  }
+
+  publish(regular, list, inputs, folder, options)
 }
 
-fn publish(regular: Font, font_path: Path, folder: Path, options: Options) {
-  claim if succeeds { is_published(regular, folder, options) }
+fn publish(regular: Font, list: WordList, inputs: [Input], folder: Path, options: Options) {
+  claim if succeeds { is_published(regular, list, folder, options) }
 
   styled = Style.all.map(style => styled_font(regular, style, options.settings()))
-  save_all(outputs_for(regular, styled, options), folder, font_path)
+  save_all(outputs_for(regular, styled, list, options), folder, inputs)
   for derived in styled { io.write_stdout(report.describe(derived)) }
 }
 
 // Each styled font has been saved in both formats, and its unchanged glyphs have been listed.
-spec fn is_published(regular: Font, folder: Path, options: Options) -> Bool {
+spec fn is_published(regular: Font, list: WordList, folder: Path, options: Options) -> Bool {
   every style in Style.all {
     derived = styled_font(regular, style, options.settings())
     is_saved(folder, "{style.name}.bdf", bdf_writer.write_font(derived.font))
-      and is_saved(folder, "{style.name}.pkf", packed.write_font(derived.font))
+      and is_saved(folder, "{style.name}.pkf", pack(derived.font, list.words(face_of(style))))
       and any io.write_stdout(text) returned _ { text == report.describe(derived) }
   }
 }
@@ -88,7 +110,7 @@ fn styled_font(regular: Font, style: Style, settings: Settings) -> Derived {
   derived
 }
 
-fn outputs_for(regular: Font, styled: [Derived], options: Options) -> List<Output> {
+fn outputs_for(regular: Font, styled: [Derived], list: WordList, options: Options) -> List<Output> {
   claim if succeeds {
     every derived in styled {
       result.has(Output {
@@ -97,16 +119,18 @@ fn outputs_for(regular: Font, styled: [Derived], options: Options) -> List<Outpu
       })
         and result.has(Output {
           name: "{derived.style.name}.pkf",
-          contents: packed.write_font(derived.font),
+          contents: pack(derived.font, list.words(face_of(derived.style))),
         })
     }
   }
 
-  var outputs: List<Output> = [Output { name: "regular.pkf", contents: packed.write_font(regular) }]
+  var outputs: List<Output> = [
+    Output { name: "regular.pkf", contents: pack(regular, list.words(:regular)) },
+  ]
   for derived in styled {
-    name = derived.style.name
+    (name, words) = (derived.style.name, list.words(face_of(derived.style)))
     outputs.push(Output { name: "{name}.bdf", contents: bdf_writer.write_font(derived.font) })
-    outputs.push(Output { name: "{name}.pkf", contents: packed.write_font(derived.font) })
+    outputs.push(Output { name: "{name}.pkf", contents: pack(derived.font, words) })
   }
 
   page = sheet.draw(regular, styled, options.text else sheet.usual_text)
@@ -114,9 +138,14 @@ fn outputs_for(regular: Font, styled: [Derived], options: Options) -> List<Outpu
   outputs
 }
 
-fn save_all(outputs: [Output], folder: Path, font_path: Path) {
-  // Nothing is saved at a path that leads to the regular font.
-  claim before io.save(path, _, _) { io.is_same_file(font_path, path) returned false }
+// A face that's given no words keeps all of its glyphs.
+fn pack(font: Font, words: [Word]) -> List<u8> {
+  if words.is_empty() { packed.write_font(font) } else { packed.write_font(cut_down(font, words)) }
+}
+
+fn save_all(outputs: [Output], folder: Path, inputs: [Input]) {
+  // Nothing is saved at a path that leads to an input.
+  claim before io.save(path, _, _) { is_no_input(path, inputs) }
   claim if succeeds {
     every output in outputs { is_saved(folder, output.name, output.contents) }
   }
@@ -124,12 +153,20 @@ fn save_all(outputs: [Output], folder: Path, font_path: Path) {
   io.make_folders(folder)
   paths = outputs.map(output => path_in(folder, output.name))
   for done, path in paths {
-    invariant every index in 0..done { io.is_same_file(font_path, paths[index]) returned false }
+    invariant every index in 0..done { is_no_input(paths[index], inputs) }
 
-    if io.is_same_file(font_path, path) { fail WouldReplaceFont { name: outputs[done].name } }
+    for input in inputs {
+      if io.is_same_file(input.path, path) {
+        fail WouldReplaceInput { output_name: outputs[done].name, description: input.description }
+      }
+    }
   }
 
   for done, path in paths { io.save(path, outputs[done].contents) }
+}
+
+spec fn is_no_input(path: Path, inputs: [Input]) -> Bool {
+  every input in inputs { io.is_same_file(input.path, path) returned false }
 }
 
 fn path_in(folder: Path, name: Str) -> Path { "{folder}/{name}" }
@@ -142,11 +179,16 @@ fn main() -> u8 {
   claim if result == 0 { run returned _ or cli.report called }  // which also answers --help
 
   options = cli.read<Options>("macrons") catch e { return cli.report(e) }
-  run(options.font.path(), options.folder.path(), options) catch e {
+  run(options.font.path(), options.words?.path(), options.folder.path(), options) catch e {
     return match e {
       Damaged(damage) =>
         complain(1, "{options.font}:{damage.line_number}: {damage.problem.message}")
-      WouldReplaceFont(clash) => complain(2, "{clash.name} would replace the regular font")
+      BadLine(bad) => {
+        list = options.words else panic("no list was read")
+        complain(1, "{list}:{bad.line_number}: {bad.mistake.message}")
+      }
+      WouldReplaceInput(clash) =>
+        complain(2, "{clash.output_name} would replace {clash.description}")
       png.TooLarge(_) => complain(2, "the proof sheet is too large for a PNG at this zoom")
       io.Error(error) => complain(2, error.unquoted())
     }

@@ -127,3 +127,57 @@ test "a vowel whose code follows -1 is still in each saved font" with scenarios 
     }
   })
 }
+
+// A font with only the glyphs of some characters.
+fn only(characters: Str, font: Font) -> Font {
+  Font {
+    ..font,
+    glyphs: font.glyphs.filter(glyph => characters.char_list().any(c => glyph.is_for(c))),
+  }
+}
+
+test "a face that's given words packs only what they need, and all else stays whole"
+    with scenarios {
+  with_tool(() => {
+    write_file("words.txt", "regular\tkea\nslanted\tkākā\nunderlined\t\n")
+    expect run_command("kupu.bdf whole").exit_code == 0
+    expect run_command("kupu.bdf cut --words words.txt").exit_code == 0
+    expect saved("cut/regular.pkf") == packed.write_font(only(" kea", read_font(example_file)))
+    expect saved("cut/slanted.pkf")
+      == packed.write_font(only(" kā", read_font(saved("whole/slanted.bdf"))))
+    for name in "bold.pkf underlined.pkf bold.bdf slanted.bdf underlined.bdf proof.png".words() {
+      expect saved("cut/{name}") == saved("whole/{name}")
+    }
+  })
+}
+
+test "the word list is never written over" with scenarios {
+  names =
+    "regular.pkf bold.bdf bold.pkf slanted.bdf slanted.pkf underlined.bdf underlined.pkf proof.png"
+  name = each(names.words().list())
+  with_tool(() => {
+    write_file("out/{name}", "kaka\n")
+    expect run_command("kupu.bdf out --words out/{name}")
+      == CommandResult { exit_code: 2, stderr: "macrons: {name} would replace the word list\n" }
+
+    expect saved("out/{name}") == "kaka\n"
+    expect names.words().filter(other => read_file_bytes("out/{other}") is not none) == [name]
+  })
+}
+
+test "mistakes in the word list are reported, and nothing is saved" with scenarios {
+  with_tool(() => {
+    write_file("words.txt", "bold\tkaka\nitalic\tkaka\n")
+    expect run_command("kupu.bdf out --words words.txt") == CommandResult {
+      exit_code: 1,
+      stderr: "macrons: words.txt:2: expected regular, bold, slanted or underlined before the first tab\n",
+    }
+
+    write_file("words.txt", concat(["kaka\n\nk", [0xe4], "ka\n"]))
+    expect run_command("kupu.bdf out --words words.txt")
+      == CommandResult { exit_code: 1, stderr: "macrons: words.txt:3: the line isn't UTF-8\n" }
+    expect run_command("kupu.bdf out --words lost.txt")
+      == CommandResult { exit_code: 2, stderr: "macrons: lost.txt: no such file or folder\n" }
+    expect read_file_bytes("out/regular.pkf") is none
+  })
+}
