@@ -1,7 +1,8 @@
 // macrons FONT FOLDER
 //
 // Reads the regular font, saves the styled ones and a proof sheet in the folder, and lists any
-// glyphs that were left unchanged. Given a word list, it packs only the glyphs that the words need.
+// glyphs that were left unchanged. Given a word list, it checks each word, and packs only the
+// glyphs that the words need.
 import cli
 import io
 import system
@@ -16,6 +17,7 @@ import ./sheet
 import ./slant { RowsPerStep }
 import ./style { Derived, Settings, Style, derive, is_fairly_derived }
 import ./subset { cut_down }
+import ./word_check { check_list }
 import ./word_list { BadLine, Word, WordList, face_of, read_list }
 
 // Derives bold, slanted and underlined fonts from a regular BDF font, keeping its macrons clear.
@@ -52,7 +54,8 @@ claim before io.save(path, _, _) {
 
 claim never uses files except [files.read, io.make_folders, io.save]
 
-fn run(font_path: Path, list_path: Path?, folder: Path, options: Options) {
+// Returns whether every word is fine.
+fn run(font_path: Path, list_path: Path?, folder: Path, options: Options) -> Bool {
   claim if succeeds {
     any io.read(from, _) returned file {
       from == font_path
@@ -78,12 +81,15 @@ fn run(font_path: Path, list_path: Path?, folder: Path, options: Options) {
   publish(regular, list, inputs, folder, options)
 }
 
-fn publish(regular: Font, list: WordList, inputs: [Input], folder: Path, options: Options) {
+fn publish(regular: Font, list: WordList, inputs: [Input], folder: Path, options: Options) -> Bool {
   claim if succeeds { is_published(regular, list, folder, options) }
 
   styled = Style.all.map(style => styled_font(regular, style, options.settings()))
+  checks = check_list(regular, styled, list)
   save_all(outputs_for(regular, styled, list, options), folder, inputs)
   for derived in styled { io.write_stdout(report.describe(derived)) }
+  for checked in checks { io.write_stdout(report.describe_words(checked)) }
+  checks.all(checked => checked.reported.is_empty())
 }
 
 // Each styled font has been saved in both formats, and its unchanged glyphs have been listed.
@@ -179,7 +185,8 @@ fn main() -> u8 {
   claim if result == 0 { run returned _ or cli.report called }  // which also answers --help
 
   options = cli.read<Options>("macrons") catch e { return cli.report(e) }
-  run(options.font.path(), options.words?.path(), options.folder.path(), options) catch e {
+  list_path = options.words?.path()
+  are_words_fine = run(options.font.path(), list_path, options.folder.path(), options) catch e {
     return match e {
       Damaged(damage) =>
         complain(1, "{options.font}:{damage.line_number}: {damage.problem.message}")
@@ -194,5 +201,5 @@ fn main() -> u8 {
     }
   }
 
-  0
+  if are_words_fine { 0 } else { 3 }
 }

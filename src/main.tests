@@ -181,3 +181,40 @@ test "mistakes in the word list are reported, and nothing is saved" with scenari
     expect read_file_bytes("out/regular.pkf") is none
   })
 }
+
+// Runs the command on a font and a word list, and compares the report that follows the styles'.
+fn expect_words_report(font: Font, list: Str, options: Str, exit_code: Int, report: Str) {
+  with_tool(() => {
+    write_file("font.bdf", bdf_writer.write_font(font))
+    write_file("words.txt", list)
+    styles = run_command("font.bdf whole").stdout
+    expect run_command("font.bdf out --words words.txt {options}")
+      == CommandResult { exit_code, stdout: "{styles}{report}\n" }
+    for style in Style.all {
+      expect saved("out/{style.name}.bdf") == saved("whole/{style.name}.bdf")
+    }
+  })
+}
+
+fn example_with(characters: Str) -> Font { only(characters, read_font(example_file)) }
+
+test "a line with no tab gives its words to every face" with scenarios {
+  expect_words_report(example_with(" aekpuāī"), "kaka\nkākā\nkaka kī\n", "", 0, """
+    regular words: 3 fine, 0 reported, 5 glyphs packed
+    bold words: 3 fine, 0 reported, 5 glyphs packed
+    slanted words: 3 fine, 0 reported, 5 glyphs packed
+    underlined words: 3 fine, 0 reported, 5 glyphs packed
+    """)
+}
+
+test "words that lack glyphs are reported, and the rest of their glyphs are packed" with scenarios {
+  list = "\u{feff}bold\tkākā\r\n\r\nslanted\tĀe,  he\tkākā \r\nbold\tkākā kupu\r\n"
+    + "slanted\the kōtī\r\nunderlined\t\r\nbold\tkeke"
+  expect_words_report(example_with(" aekptuĀāī"), list, "", 3, """
+    bold words: 3 fine, 0 reported, 6 glyphs packed
+    slanted words: 1 fine, 3 reported, 7 glyphs packed
+      line 3, Āe,: no glyph for U+002C
+      line 3, he: no glyph for U+0068
+      line 5, kōtī: no glyph for U+014D
+    """)
+}

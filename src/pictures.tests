@@ -1,9 +1,20 @@
 // Helpers for tests, which write a picture as rows of # and . with spaces between them.
 import random
+import ./bdf_reader { read_font }
 import ./bitmap { Bitmap, Span }
 import ./drawing { Drawing }
+import ./font { Font, Glyph }
 
 pub const example_file: [u8] = embed "../example/kupu.bdf"
+
+pub fn font_of(glyphs: [(Char, Drawing)]) -> Font {
+  Font {
+    ..read_font(example_file),
+    glyphs: glyphs.map(((character, drawing)) => {
+      Glyph { name: "{character}".bytes, code: u32(Int(character)), drawing }
+    }),
+  }
+}
 
 pub fn picture(text: Str) -> Bitmap {
   rows = text.words().list()

@@ -1,8 +1,9 @@
-// Tells the user what happened to each style.
+// Tells the user what happened to each style, and to their words.
 import printf
-import ./font { Glyph }
+import ./font { Glyph, code_of }
 import ./safety { Reason }
 import ./style { Derived }
+import ./word_check { Checked, Problem, Reported }
 
 // A line of totals, and then one for each glyph that was left unchanged.
 pub fn describe(derived: Derived) -> Text {
@@ -32,5 +33,29 @@ fn line_for(glyph: Glyph, reason: Reason) -> Text { "  {label(glyph)}: {reason.m
 
 fn label(glyph: Glyph) -> Text {
   name = printf.replace_control_chars(glyph.name.utf8_lossy())
-  if glyph.code is some(code) { "U+{code.hex(4).upper_ascii()} {name}" } else { name }
+  if glyph.code is some(code) { "{code_name(code)} {name}" } else { name }
+}
+
+fn code_name(code: u32) -> Text { "U+{code.hex(4).upper_ascii()}" }
+
+// A line of totals, and then one for each word that's reported.
+pub fn describe_words(checked: Checked) -> Text {
+  counts = "{checked.fine_count} fine, {checked.reported.size} reported"
+  var text =
+    "{checked.face.name} words: {counts}, {checked.font.coded_glyphs().size} glyphs packed\n"
+  for reported in checked.reported { text.add(word_line(reported)) }
+  text
+}
+
+fn word_line(reported: Reported) -> Text {
+  spelling = printf.replace_control_chars(reported.word.spelling)
+  problems = reported.problems.map(describe_problem).join("; ")
+  "  line {reported.word.line_number}, {spelling}: {problems}\n"
+}
+
+fn describe_problem(problem: Problem) -> Text {
+  match problem {
+    :no_glyph(character) => "no glyph for {code_name(code_of(character))}"
+    :unchanged(character) => "{code_name(code_of(character))} is unchanged"
+  }
 }

@@ -1,15 +1,8 @@
 import ./bdf_reader { read_font }
-import ./pictures { example_file, has_ink, inked_columns, letter, long_vowel, picture, plotted }
-import ./plain_shape { expect_same_shape }
-
-fn font_of(glyphs: [(Char, Drawing)]) -> Font {
-  Font {
-    ..read_font(example_file),
-    glyphs: glyphs.map(((character, drawing)) => {
-      Glyph { name: "{character}".bytes, code: u32(Int(character)), drawing }
-    }),
-  }
+import ./pictures {
+  example_file, font_of, has_ink, inked_columns, letter, long_vowel, picture, plotted,
 }
+import ./plain_shape { expect_same_shape }
 
 test "every glyph of the example font is made bold and slanted" {
   regular = read_font(example_file)

@@ -1,0 +1,37 @@
+// Sets a word as the device would: each glyph at the pen, which then moves by its advance.
+import ./drawing { Drawing }
+import ./font { Font, code_of }
+import ./safety { Reason }
+
+// A face's glyph, with what the check of a word has to know about it.
+pub data Letter { drawing: Drawing, is_unchanged: Bool }
+
+// A face's letters by their codes.
+pub type Alphabet = Map<u32, Letter>
+
+// As in a packed font, only the first glyph of each code is used.
+pub fn alphabet_of(font: Font, refusals: [Reason?]) -> Alphabet {
+  var alphabet = Alphabet()
+  for index, glyph in font.glyphs {
+    if glyph.code is some(code) and not alphabet.has(code) {
+      alphabet[code] = Letter { drawing: glyph.drawing, is_unchanged: refusals[index] is not none }
+    }
+  }
+
+  alphabet
+}
+
+pub data Placed { character: Char, letter: read Letter, pen: Int }
+
+pub data NoGlyph { character: Char }
+
+pub fn set_word(alphabet: Alphabet, characters: [Char]) -> List<Placed> fails NoGlyph {
+  var word = List<Placed>(), pen = 0
+  for character in characters {
+    letter = alphabet.get(code_of(character)) else fail NoGlyph { character }
+    word.push(Placed { character, letter, pen })
+    pen += letter.drawing.advance
+  }
+
+  word
+}

@@ -1,0 +1,57 @@
+// Finds what's wrong with each of a face's words.
+import ./font { Font }
+import ./safety { Reason }
+import ./style { Derived }
+import ./subset { cut_down }
+import ./typeset { Alphabet, alphabet_of, set_word }
+import ./word_list { Face, Word, WordList, face_of }
+
+pub type Problem = no_glyph(Char) | unchanged(Char)
+
+pub data Reported { word: Word, problems: List<Problem> }
+
+pub data Checked {
+  face: Face,
+  font: Font,  // cut down, as it's packed
+  fine_count: Int,
+  reported: List<Reported>,
+}
+
+// Checks each face that has words, in order.
+pub fn check_list(regular: Font, styled: [Derived], list: WordList) -> List<Checked> {
+  var checks = List<Checked>()
+  if not list.words(:regular).is_empty() {
+    refusals = List<Reason?>.filled(regular.glyphs.size, none)
+    checks.push(check_face(:regular, regular, refusals, list.words(:regular)))
+  }
+
+  for derived in styled {
+    face = face_of(derived.style)
+    if not list.words(face).is_empty() {
+      checks.push(check_face(face, derived.font, derived.refusals, list.words(face)))
+    }
+  }
+
+  checks
+}
+
+fn check_face(face: Face, font: Font, refusals: [Reason?], words: [Word]) -> Checked {
+  alphabet = alphabet_of(font, refusals)
+  var reported = List<Reported>()
+  for word in words {
+    problems = problems_of(alphabet, word.spelling.char_list())
+    if not problems.is_empty() { reported.push(Reported { word, problems }) }
+  }
+
+  Checked { face, font: cut_down(font, words), fine_count: words.size - reported.size, reported }
+}
+
+fn problems_of(alphabet: Alphabet, characters: [Char]) -> List<Problem> {
+  word = set_word(alphabet, characters) catch missing { return [:no_glyph(missing.character)] }
+  var problems = List<Problem>()
+  if word.first_where(placed => placed.letter.is_unchanged) is some(placed) {
+    problems.push(:unchanged(placed.character))
+  }
+
+  problems
+}

@@ -1,0 +1,35 @@
+import ./drawing { Drawing }
+import ./pictures { font_of, letter, picture }
+import ./style { Settings, Style, derive }
+import ./word_list { read_list }
+
+fn problems_in(regular: Font, face: Face, spelling: Str) -> List<Problem> {
+  styled = Style.all.map(style => derive(regular, style, Settings {}))
+  [checked] = check_list(regular, styled, read_list("{face.name}\t{spelling}")) else {
+    panic("just one face has words")
+  }
+
+  expect checked.face == face and checked.fine_count + checked.reported.size == 1
+  checked.reported.flat_map(reported => reported.problems)
+}
+
+// No style takes a glyph that moves the pen to the left.
+const backward = Drawing(-2, 0, 0, picture("#"))
+
+test "the first character that's lacking is named, and nothing more is said" {
+  font = font_of([('a', letter("#")), ('b', backward)])
+  expect problems_in(font, each(Face.all), "abcd") == [:no_glyph('c')]
+}
+
+test "the first character that's listed for the face is named" {
+  dot_below = Drawing(0, -2, -2, picture("#"))
+  font = font_of([('a', letter("#")), ('b', backward), ('\u{323}', dot_below)])
+  expect problems_in(font, :regular, "a\u{323}b") == []
+  expect problems_in(font, :bold, "a\u{323}b") == [:unchanged('b')]
+  expect problems_in(font, :underlined, "a\u{323}b") == [:unchanged('\u{323}')]
+}
+
+test "only the first glyph of a code counts" {
+  font = font_of([('a', letter("#")), ('b', backward), ('a', backward), ('b', letter("#"))])
+  expect problems_in(font, :bold, "ab") == [:unchanged('b')]
+}
