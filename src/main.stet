@@ -17,7 +17,7 @@ import ./sheet
 import ./slant { RowsPerStep }
 import ./style { Derived, Settings, Style, derive, is_fairly_derived }
 import ./subset { cut_down }
-import ./word_check { check_list }
+import ./word_check { Width, check_list }
 import ./word_list { BadLine, Word, WordList, face_of, read_list }
 
 // Derives bold, slanted and underlined fonts from a regular BDF font, keeping its macrons clear.
@@ -29,7 +29,8 @@ data Options {
   text: Text?,             // what to set at the top of the proof sheet
   zoom: Scale = 3,         // draw the proof sheet at N times its size
   words: cli.File?,        // check the words in this list, and pack only the glyphs that they need
-}
+  width: Width?,           // report the words that are more than N pixels wide
+} where width is none or words is not none, "--width needs --words"
 
 Options is cli.Cli {
   font as "FONT"
@@ -39,6 +40,7 @@ Options is cli.Cli {
   text as "-t --text"
   zoom as "-z --zoom"
   words as "--words FILE"
+  width as "--width N"
 }
 
 data Input { path: Path, description: Text }
@@ -85,7 +87,7 @@ fn publish(regular: Font, list: WordList, inputs: [Input], folder: Path, options
   claim if succeeds { is_published(regular, list, folder, options) }
 
   styled = Style.all.map(style => styled_font(regular, style, options.settings()))
-  checks = check_list(regular, styled, list)
+  checks = check_list(regular, styled, list, options.width)
   save_all(outputs_for(regular, styled, list, options), folder, inputs)
   for derived in styled { io.write_stdout(report.describe(derived)) }
   for checked in checks { io.write_stdout(report.describe_words(checked)) }

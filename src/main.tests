@@ -178,6 +178,12 @@ test "mistakes in the word list are reported, and nothing is saved" with scenari
       == CommandResult { exit_code: 1, stderr: "macrons: words.txt:3: the line isn't UTF-8\n" }
     expect run_command("kupu.bdf out --words lost.txt")
       == CommandResult { exit_code: 2, stderr: "macrons: lost.txt: no such file or folder\n" }
+
+    write_file("words.txt", "kaka\n")
+    for options in ["--words words.txt --width 0", "--words words.txt --width -1", "--width 22"] {
+      expect run_command("kupu.bdf out {options}").exit_code == 2
+    }
+
     expect read_file_bytes("out/regular.pkf") is none
   })
 }
@@ -216,5 +222,20 @@ test "words that lack glyphs are reported, and the rest of their glyphs are pack
       line 3, Āe,: no glyph for U+002C
       line 3, he: no glyph for U+0068
       line 5, kōtī: no glyph for U+014D
+    """)
+}
+
+test "a word's width is measured in each face" with scenarios {
+  expect_words_report(example_with("aekpuā"), "kea\nkupu\nkākā\n", "--width 22", 3, """
+    regular words: 2 fine, 1 reported, 6 glyphs packed
+      line 2, kupu: 23 pixels wide
+    bold words: 1 fine, 2 reported, 6 glyphs packed
+      line 2, kupu: 30 pixels wide
+      line 3, kākā: 28 pixels wide
+    slanted words: 1 fine, 2 reported, 6 glyphs packed
+      line 2, kupu: 26 pixels wide
+      line 3, kākā: 24 pixels wide
+    underlined words: 2 fine, 1 reported, 6 glyphs packed
+      line 2, kupu: 24 pixels wide
     """)
 }

@@ -57,5 +57,6 @@ fn describe_problem(problem: Problem) -> Text {
   match problem {
     :no_glyph(character) => "no glyph for {code_name(code_of(character))}"
     :unchanged(character) => "{code_name(code_of(character))} is unchanged"
+    :too_wide(width) => "{width} pixels wide"
   }
 }

@@ -1,4 +1,5 @@
 // Sets a word as the device would: each glyph at the pen, which then moves by its advance.
+import ./bitmap { Span }
 import ./drawing { Drawing }
 import ./font { Font, code_of }
 import ./safety { Reason }
@@ -34,4 +35,23 @@ pub fn set_word(alphabet: Alphabet, characters: [Char]) -> List<Placed> fails No
   }
 
   word
+}
+
+// The columns from a glyph's first ink to its last, measured from the start of its word.
+pub fn Placed.columns(self) -> Span {
+  Span { start: @pen + @letter.drawing.left, end: @pen + @letter.drawing.right() }
+}
+
+// Spans the starting pen, the final pen and all of the ink.
+pub fn width_of(word: [Placed]) -> Int {
+  last = word.last() else return 0
+  final_pen = last.pen + last.letter.drawing.advance
+  var left = min(0, final_pen), right = max(0, final_pen)
+  for placed in word {
+    if placed.letter.drawing.is_blank() { continue }
+    left = min(left, placed.columns().start)
+    right = max(right, placed.columns().end)
+  }
+
+  right - left
 }

@@ -3,10 +3,12 @@ import ./font { Font }
 import ./safety { Reason }
 import ./style { Derived }
 import ./subset { cut_down }
-import ./typeset { Alphabet, alphabet_of, set_word }
+import ./typeset { Alphabet, alphabet_of, set_word, width_of }
 import ./word_list { Face, Word, WordList, face_of }
 
-pub type Problem = no_glyph(Char) | unchanged(Char)
+pub type Width = Int where it >= 1
+
+pub type Problem = no_glyph(Char) | unchanged(Char) | too_wide(Int)
 
 pub data Reported { word: Word, problems: List<Problem> }
 
@@ -18,40 +20,53 @@ pub data Checked {
 }
 
 // Checks each face that has words, in order.
-pub fn check_list(regular: Font, styled: [Derived], list: WordList) -> List<Checked> {
+pub fn check_list(
+  regular: Font,
+  styled: [Derived],
+  list: WordList,
+  limit: Width?,
+) -> List<Checked> {
   var checks = List<Checked>()
   if not list.words(:regular).is_empty() {
     refusals = List<Reason?>.filled(regular.glyphs.size, none)
-    checks.push(check_face(:regular, regular, refusals, list.words(:regular)))
+    checks.push(check_face(:regular, regular, refusals, list.words(:regular), limit))
   }
 
   for derived in styled {
     face = face_of(derived.style)
     if not list.words(face).is_empty() {
-      checks.push(check_face(face, derived.font, derived.refusals, list.words(face)))
+      checks.push(check_face(face, derived.font, derived.refusals, list.words(face), limit))
     }
   }
 
   checks
 }
 
-fn check_face(face: Face, font: Font, refusals: [Reason?], words: [Word]) -> Checked {
+fn check_face(
+  face: Face,
+  font: Font,
+  refusals: [Reason?],
+  words: [Word],
+  limit: Width?,
+) -> Checked {
   alphabet = alphabet_of(font, refusals)
   var reported = List<Reported>()
   for word in words {
-    problems = problems_of(alphabet, word.spelling.char_list())
+    problems = problems_of(alphabet, word.spelling.char_list(), limit)
     if not problems.is_empty() { reported.push(Reported { word, problems }) }
   }
 
   Checked { face, font: cut_down(font, words), fine_count: words.size - reported.size, reported }
 }
 
-fn problems_of(alphabet: Alphabet, characters: [Char]) -> List<Problem> {
+fn problems_of(alphabet: Alphabet, characters: [Char], limit: Width?) -> List<Problem> {
   word = set_word(alphabet, characters) catch missing { return [:no_glyph(missing.character)] }
   var problems = List<Problem>()
   if word.first_where(placed => placed.letter.is_unchanged) is some(placed) {
     problems.push(:unchanged(placed.character))
   }
 
+  width = width_of(word)
+  if limit is some(most) and width > most { problems.push(:too_wide(width)) }
   problems
 }

@@ -3,9 +3,9 @@ import ./pictures { font_of, letter, picture }
 import ./style { Settings, Style, derive }
 import ./word_list { read_list }
 
-fn problems_in(regular: Font, face: Face, spelling: Str) -> List<Problem> {
+fn problems_in(regular: Font, face: Face, spelling: Str, limit: Width? = none) -> List<Problem> {
   styled = Style.all.map(style => derive(regular, style, Settings {}))
-  [checked] = check_list(regular, styled, read_list("{face.name}\t{spelling}")) else {
+  [checked] = check_list(regular, styled, read_list("{face.name}\t{spelling}"), limit) else {
     panic("just one face has words")
   }
 
@@ -18,7 +18,7 @@ const backward = Drawing(-2, 0, 0, picture("#"))
 
 test "the first character that's lacking is named, and nothing more is said" {
   font = font_of([('a', letter("#")), ('b', backward)])
-  expect problems_in(font, each(Face.all), "abcd") == [:no_glyph('c')]
+  expect problems_in(font, each(Face.all), "abcd", 1) == [:no_glyph('c')]
 }
 
 test "the first character that's listed for the face is named" {
@@ -32,4 +32,10 @@ test "the first character that's listed for the face is named" {
 test "only the first glyph of a code counts" {
   font = font_of([('a', letter("#")), ('b', backward), ('a', backward), ('b', letter("#"))])
   expect problems_in(font, :bold, "ab") == [:unchanged('b')]
+}
+
+test "a word may be just as wide as the limit" {
+  font = font_of([('a', letter("##"))])
+  expect problems_in(font, :regular, "aa", 6) == []
+  expect problems_in(font, :regular, "aa", 5) == [:too_wide(6)]
 }
