@@ -26,22 +26,25 @@ pub fn place_macron(regular: Drawing, styled: Drawing, vowels: [Vowel]) -> Drawi
 }
 
 // Whether a styled macron is clear above a styled vowel, if it was in the regular font.
-//
-// The two are measured apart, so that the dot of an i isn't taken for part of the macron. The vowel
-// is measured from the baseline up, so that its underline isn't taken for part of it.
 pub fn stays_above(vowel: Vowel, regular: Drawing, styled: Drawing) -> Bool {
-  letter = find_letter(vowel.regular) else return true
-  levels = Levels {
-    bottom: regular.bottom,
-    top: regular.top(),
-    letter_bottom: max(letter.bottom, 0),
-    letter_top: letter.top,
-  }
-
+  levels = levels_over(vowel.regular, regular) else return true
   not is_clear_above(vowel.regular, regular, levels) or is_clear_above(vowel.styled, styled, levels)
 }
 
-fn is_clear_above(vowel: Drawing, macron: Drawing, levels: Levels) -> Bool {
+// Measures a regular vowel and macron apart, so that the dot of an i isn't taken for part of the
+// macron. The vowel is measured from the baseline up, so that its underline isn't taken for part of
+// it.
+pub fn levels_over(vowel: Drawing, macron: Drawing) -> Levels? {
+  letter = try find_letter(vowel)
+  Levels {
+    bottom: macron.bottom,
+    top: macron.top(),
+    letter_bottom: max(letter.bottom, 0),
+    letter_top: letter.top,
+  }
+}
+
+pub fn is_clear_above(vowel: Drawing, macron: Drawing, levels: Levels) -> Bool {
   claim if result { stands_over(macron, vowel.advance, vowel, levels) }
 
   letter = vowel.ink_columns(levels.letter_bottom, levels.letter_top) else return false

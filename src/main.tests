@@ -4,7 +4,7 @@ import server/scenarios {
 }
 import ./drawing { Drawing }
 import ./font { Glyph }
-import ./pictures { example_file, noise }
+import ./pictures { example_file, font_of, letter, noise, picture }
 
 fn with_tool(scene: fn()) {
   scenarios.run(main, autostart: false, files: [("kupu.bdf", example_file)], scene)
@@ -237,5 +237,49 @@ test "a word's width is measured in each face" with scenarios {
       line 3, kākā: 24 pixels wide
     underlined words: 2 fine, 1 reported, 6 glyphs packed
       line 2, kupu: 24 pixels wide
+    """)
+}
+
+test "a combining macron has to be clear above a vowel" with scenarios {
+  list = "bold\tka\u{304}ka\u{304} ki\u{304}\nbold\tA\u{304}e k\u{304}a\n"
+    + "underlined\tke\u{304} \u{304}a\n"
+  expect_words_report(example_with(" Aaeik\u{304}"), list, "", 3, """
+    bold words: 1 fine, 3 reported, 7 glyphs packed
+      line 1, ki\u{304}: a macron isn't clear
+      line 2, A\u{304}e: a macron isn't clear
+      line 2, k\u{304}a: a macron isn't clear
+    underlined words: 1 fine, 1 reported, 5 glyphs packed
+      line 3, \u{304}a: a macron isn't clear
+    """)
+}
+
+fn with_glyph(take font: Font, character: Char, drawing: Drawing) -> Font {
+  font.glyphs.append(font_of([(character, drawing)]).glyphs)
+  font
+}
+
+test "a word's problems come in order" with scenarios {
+  cramped = letter(".###. .###. ....# .#### #...# #...# .####")
+  font = with_glyph(example_with(" ak"), 'ā', cramped)
+  expect_words_report(font, "ka\nkākā\n", "--width 22", 3, """
+    regular words: 1 fine, 1 reported, 4 glyphs packed
+      line 2, kākā: a macron isn't clear
+    bold words: 1 fine, 1 reported, 4 glyphs packed
+      line 2, kākā: U+0101 is unchanged; a macron isn't clear; 26 pixels wide
+    slanted words: 1 fine, 1 reported, 4 glyphs packed
+      line 2, kākā: U+0101 is unchanged; a macron isn't clear
+    underlined words: 1 fine, 1 reported, 4 glyphs packed
+      line 2, kākā: U+0101 is unchanged; a macron isn't clear
+    """)
+}
+
+test "a macron that hangs back can touch the letter before, and widens its word" with scenarios {
+  hanging = Drawing(2, -1, 0, picture("### ... .#. .#. .#. .#. .#. .#."))
+  font = with_glyph(example_with(" Tak"), 'ī', hanging)
+  expect_words_report(font, "regular\tTīka kīa\nregular\tīa\n", "--width 8", 3, """
+    regular words: 0 fine, 3 reported, 5 glyphs packed
+      line 1, Tīka: a macron isn't clear; 19 pixels wide
+      line 1, kīa: 13 pixels wide
+      line 2, īa: 9 pixels wide
     """)
 }

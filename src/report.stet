@@ -57,6 +57,7 @@ fn describe_problem(problem: Problem) -> Text {
   match problem {
     :no_glyph(character) => "no glyph for {code_name(code_of(character))}"
     :unchanged(character) => "{code_name(code_of(character))} is unchanged"
+    :unclear_macron => "a macron isn't clear"
     :too_wide(width) => "{width} pixels wide"
   }
 }

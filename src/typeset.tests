@@ -9,7 +9,7 @@ fn width(spelling: Str) -> Int {
     ('<', Drawing.blank(-9)),
   ])
 
-  alphabet = alphabet_of(font, List<Reason?>.filled(font.glyphs.size, none))
+  alphabet = alphabet_of(font, font, List<Reason?>.filled(font.glyphs.size, none))
   width_of(set_word(alphabet, spelling.char_list()))
 }
 

@@ -1,4 +1,5 @@
 // Finds what's wrong with each of a face's words.
+import ./clearance { are_macrons_clear }
 import ./font { Font }
 import ./safety { Reason }
 import ./style { Derived }
@@ -8,7 +9,7 @@ import ./word_list { Face, Word, WordList, face_of }
 
 pub type Width = Int where it >= 1
 
-pub type Problem = no_glyph(Char) | unchanged(Char) | too_wide(Int)
+pub type Problem = no_glyph(Char) | unchanged(Char) | unclear_macron | too_wide(Int)
 
 pub data Reported { word: Word, problems: List<Problem> }
 
@@ -29,13 +30,15 @@ pub fn check_list(
   var checks = List<Checked>()
   if not list.words(:regular).is_empty() {
     refusals = List<Reason?>.filled(regular.glyphs.size, none)
-    checks.push(check_face(:regular, regular, refusals, list.words(:regular), limit))
+    checks.push(check_face(:regular, regular, regular, refusals, list.words(:regular), limit))
   }
 
   for derived in styled {
     face = face_of(derived.style)
     if not list.words(face).is_empty() {
-      checks.push(check_face(face, derived.font, derived.refusals, list.words(face), limit))
+      checks.push(
+        check_face(face, regular, derived.font, derived.refusals, list.words(face), limit)
+      )
     }
   }
 
@@ -44,12 +47,13 @@ pub fn check_list(
 
 fn check_face(
   face: Face,
+  regular: Font,
   font: Font,
   refusals: [Reason?],
   words: [Word],
   limit: Width?,
 ) -> Checked {
-  alphabet = alphabet_of(font, refusals)
+  alphabet = alphabet_of(regular, font, refusals)
   var reported = List<Reported>()
   for word in words {
     problems = problems_of(alphabet, word.spelling.char_list(), limit)
@@ -66,6 +70,7 @@ fn problems_of(alphabet: Alphabet, characters: [Char], limit: Width?) -> List<Pr
     problems.push(:unchanged(placed.character))
   }
 
+  if not are_macrons_clear(word) { problems.push(:unclear_macron) }
   width = width_of(word)
   if limit is some(most) and width > most { problems.push(:too_wide(width)) }
   problems
