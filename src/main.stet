@@ -17,7 +17,7 @@ import ./sheet
 import ./slant { RowsPerStep }
 import ./style { Derived, Settings, Style, derive, is_fairly_derived }
 import ./subset { cut_down }
-import ./word_check { Width, check_list }
+import ./word_check { Checked, Width, check_list }
 import ./word_list { BadLine, Word, WordList, face_of, read_list }
 
 // Derives bold, slanted and underlined fonts from a regular BDF font, keeping its macrons clear.
@@ -88,7 +88,7 @@ fn publish(regular: Font, list: WordList, inputs: [Input], folder: Path, options
 
   styled = Style.all.map(style => styled_font(regular, style, options.settings()))
   checks = check_list(regular, styled, list, options.width)
-  save_all(outputs_for(regular, styled, list, options), folder, inputs)
+  save_all(outputs_for(regular, styled, list, checks, options), folder, inputs)
   for derived in styled { io.write_stdout(report.describe(derived)) }
   for checked in checks { io.write_stdout(report.describe_words(checked)) }
   checks.all(checked => checked.reported.is_empty())
@@ -118,7 +118,13 @@ fn styled_font(regular: Font, style: Style, settings: Settings) -> Derived {
   derived
 }
 
-fn outputs_for(regular: Font, styled: [Derived], list: WordList, options: Options) -> List<Output> {
+fn outputs_for(
+  regular: Font,
+  styled: [Derived],
+  list: WordList,
+  checks: [Checked],
+  options: Options,
+) -> List<Output> {
   claim if succeeds {
     every derived in styled {
       result.has(Output {
@@ -141,7 +147,7 @@ fn outputs_for(regular: Font, styled: [Derived], list: WordList, options: Option
     outputs.push(Output { name: "{name}.pkf", contents: pack(derived.font, words) })
   }
 
-  page = sheet.draw(regular, styled, options.text else sheet.usual_text)
+  page = sheet.draw(regular, styled, options.text else sheet.usual_text, checks)
   outputs.push(Output { name: "proof.png", contents: png.encode(page, options.zoom) })
   outputs
 }

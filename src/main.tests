@@ -199,6 +199,8 @@ fn expect_words_report(font: Font, list: Str, options: Str, exit_code: Int, repo
     for style in Style.all {
       expect saved("out/{style.name}.bdf") == saved("whole/{style.name}.bdf")
     }
+
+    expect (saved("out/proof.png") == saved("whole/proof.png")) == (exit_code == 0)
   })
 }
 

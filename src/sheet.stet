@@ -1,8 +1,10 @@
 // Lays out the proof sheet: some text in each face, and then every glyph above its styled forms.
+// It ends with any words that were reported.
 import ./bitmap { Bitmap, Span }
 import ./drawing { Drawing }
 import ./font { Font }
 import ./style { Derived }
+import ./word_check { Checked }
 
 pub const usual_text = "keke kēkē, mana māna, tara tāra. Ngā tūī, ngā pōpoko. ĀĒĪŌŪ"
 
@@ -13,10 +15,12 @@ const line_gap = 3
 const glyph_gap = 7
 const frame_gap = 2
 
+const reported_words_shown = 20  // in each face
+
 type Placed { drawing: Drawing, pen: Int }
 type Line = List<Placed>
 
-pub fn draw(regular: Font, styled: [Derived], text: Str) -> Bitmap {
+pub fn draw(regular: Font, styled: [Derived], text: Str, checks: [Checked] = []) -> Bitmap {
   var sample = text_lines(regular, text)
   for derived in styled { sample.append(text_lines(derived.font, text)) }
   var blocks: List<Bitmap> = [draw_lines(sample)]
@@ -25,7 +29,20 @@ pub fn draw(regular: Font, styled: [Derived], text: Str) -> Bitmap {
     blocks.push(draw_lines(chart_lines(regular, styled, edit next)))
   }
 
+  for checked in checks {
+    shown = checked.reported.first_items(reported_words_shown)
+    if shown.is_empty() { continue }
+    blocks.push(draw_lines(shown.map(reported => word_line(checked.font, reported.word.spelling))))
+  }
+
   stack(blocks)
+}
+
+// Each word has a line of its own, so that it's seen alone, as it was checked.
+fn word_line(font: Font, spelling: Str) -> Line {
+  var line = Line(), pen = 0
+  for character in spelling.chars { set_glyph(edit line, edit pen, drawing_for(font, character)) }
+  line
 }
 
 // Sets the text as a screen would, moving the pen by each advance, and wraps it at spaces.

@@ -3,6 +3,8 @@ import ./font { Glyph }
 import ./pictures { example_file, letter, picture_text }
 import ./plain_shape { pieces_and_holes }
 import ./style { Settings, Style, derive }
+import ./word_check { check_list }
+import ./word_list { read_list }
 
 fn in_every_style(regular: Font) -> List<Derived> {
   Style.all.map(style => derive(regular, style, Settings {}))
@@ -38,4 +40,24 @@ test "the sheet shows each glyph in each face once, and none touches another" {
 
   rules = 3
   expect pieces_and_holes(draw(regular, styled, "")).0 == pieces + rules
+}
+
+test "the sheet ends with each face's first 20 reported words, set in that face" {
+  regular = read_font(example_file)
+  styled = in_every_style(regular)
+  long_words = List.filled_by(21, count => "kākā{"i".repeat(count)}")
+  list = "underlined\tp7\nbold\tā {long_words.join(" ")}\nslanted\tā"
+  page = draw(regular, styled, "", check_list(regular, styled, read_list(list), 12))
+
+  usual = draw(regular, styled, "")
+  ending = stack([
+    draw_lines(long_words[..20].flat_map(word => text_lines(styled[0].font, word))),
+    draw_lines(text_lines(styled[2].font, "p7")),
+  ])
+
+  // The last row of the usual sheet gains a rule.
+  expect page.height == usual.height + ending.height
+  expect page.cropped(0, 0, page.width, usual.height - 1)
+    == usual.cropped(0, 0, usual.width, usual.height - 1)
+  expect page.cropped(0, usual.height, page.width, ending.height) == ending
 }
