@@ -1,5 +1,7 @@
+import random
 import ./drawing { Drawing }
 import ./pictures { font_of, letter, picture }
+import ./plain_words { plain_problems, random_font, random_word }
 import ./style { Settings, Style, derive }
 import ./word_list { read_list }
 
@@ -38,4 +40,31 @@ test "a word may be just as wide as the limit" {
   font = font_of([('a', letter("##"))])
   expect problems_in(font, :regular, "aa", 6) == []
   expect problems_in(font, :regular, "aa", 5) == [:too_wide(6)]
+}
+
+test "random words have the problems that a plain check finds" (seed: u32) {
+  var rng = random.new(~seed)
+  drawn = random_font(seed)
+  settings = Settings { weight: 1 + rng.below(2), rows_per_step: 3 + rng.below(3) }
+  styled = Style.all.map(style => derive(drawn.font, style, settings))
+  list = read_list(List.filled_by(20, _ => random_word(edit rng)).join("\n"))
+  limit = 1 + rng.below(40)
+
+  checks = check_list(drawn.font, styled, list, limit)
+  expect checks.map(checked => checked.face) == Face.all
+  for index, checked in checks {
+    font = if index == 0 { drawn.font } else { styled[index - 1].font }
+    refusals = if index == 0 {
+      List<Reason?>.filled(font.glyphs.size, none)
+    } else {
+      styled[index - 1].refusals
+    }
+
+    verdicts = list.words(checked.face).map(word => {
+      Reported { word, problems: plain_problems(drawn, font, refusals, word.spelling, limit) }
+    })
+
+    expect checked.reported == verdicts.filter(verdict => not verdict.problems.is_empty())
+    expect checked.fine_count == verdicts.count(verdict => verdict.problems.is_empty())
+  }
 }
