@@ -31,5 +31,12 @@ expect_exit 2 "$PROGRAM" regular.bdf fonts
 expect_text err 'would replace the regular font'
 cmp before fonts/bold.bdf
 
+# The same goes for the word list.
+echo kaka > fonts/proof.png
+ln -s fonts/proof.png words.txt
+expect_exit 2 "$PROGRAM" "$example" fonts --words words.txt
+expect_text err 'proof.png would replace the word list'
+echo kaka | cmp - words.txt
+
 expect_exit 0 "$PROGRAM" --help
 expect_text out usage
