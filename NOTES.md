@@ -75,3 +75,4 @@
 - A word's width spans the starting pen, the final pen and all of the ink, with any underline.
 - In the report, a word's control characters are shown as U+FFFD.
 - The proof sheet ends with a block for each face that has reported words, with one word to a line.
+  A word that passes 4,000 pixels carries on in the next line.

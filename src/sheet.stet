@@ -10,6 +10,7 @@ pub const usual_text = "keke kēkē, mana māna, tara tāra. Ngā tūī, ngā p�
 
 // In pixels. The sheet grows wider if a word or a glyph needs it.
 const usual_width = 400
+const widest_word = 10 * usual_width
 const margin = 8
 const line_gap = 3
 const glyph_gap = 7
@@ -32,17 +33,32 @@ pub fn draw(regular: Font, styled: [Derived], text: Str, checks: [Checked] = [])
   for checked in checks {
     shown = checked.reported.first_items(reported_words_shown)
     if shown.is_empty() { continue }
-    blocks.push(draw_lines(shown.map(reported => word_line(checked.font, reported.word.spelling))))
+    blocks.push(
+      draw_lines(shown.flat_map(reported => word_lines(checked.font, reported.word.spelling)))
+    )
   }
 
   stack(blocks)
 }
 
 // Each word has a line of its own, so that it's seen alone, as it was checked.
-fn word_line(font: Font, spelling: Str) -> Line {
-  var line = Line(), pen = 0
-  for character in spelling.chars { set_glyph(edit line, edit pen, drawing_for(font, character)) }
-  line
+//
+// A list with the wrong separators is one vast word. That carries on over more lines, since a sheet
+// as wide as it would take gigabytes.
+fn word_lines(font: Font, spelling: Str) -> List<Line> {
+  var lines = List<Line>(), line = Line(), pen = 0
+  for character in spelling.chars {
+    drawing = drawing_for(font, character)
+    if pen.abs() >= widest_word and drawing.advance != 0 {
+      lines.push(replace(edit line, []))
+      pen = 0
+    }
+
+    set_glyph(edit line, edit pen, drawing)
+  }
+
+  lines.push(line)
+  lines
 }
 
 // Sets the text as a screen would, moving the pen by each advance, and wraps it at spaces.

@@ -61,3 +61,9 @@ test "the sheet ends with each face's first 20 reported words, set in that face"
     == usual.cropped(0, 0, usual.width, usual.height - 1)
   expect page.cropped(0, usual.height, page.width, ending.height) == ending
 }
+
+test "a reported word is only broken if it's vast, and never before a combining macron" {
+  font = read_font(example_file)
+  expect word_lines(font, "mana".repeat(100)).size == 1
+  expect word_lines(font, "a\u{304}".repeat(1000)).map(line => line.size) == [2 * 667, 2 * 333]
+}

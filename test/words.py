@@ -100,3 +100,7 @@ assert next(report, None) is None
 with open("long.txt", "w", encoding="utf-8") as out:
     out.write("kā" * 500_000)
 assert run("long", "--words", "long.txt").returncode == 0
+
+# When it's reported, the whole proof sheet mustn't become as wide as it is.
+assert run("long", "--words", "long.txt", "--width", str(WIDTH), "--zoom", "1").returncode == 3
+assert os.path.getsize("long/proof.png") < 50_000_000
