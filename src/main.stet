@@ -60,33 +60,31 @@ claim never uses files except [files.read, io.make_folders, io.save]
 fn run(font_path: Path, list_path: Path?, folder: Path, options: Options) -> Bool {
   claim if succeeds {
     any io.read(from, _) returned file {
-      from == font_path
-        and if list_path is some(wanted) {
-          any io.read(list_from, _) returned list_file {
-            list_from == wanted
-              and is_published(read_font(file), read_list(list_file), folder, options)
-          }
-        } else {
-          is_published(read_font(file), WordList.empty(), folder, options)
-        }
+      from == font_path and read_font(file) succeeds and any read_words(words_from) returned list {
+        words_from == list_path and is_published(read_font(file), list, folder, options, result)
+      }
     }
   }
 
   regular = read_font(io.read(font_path))
+  list = read_words(list_path)
   var inputs: List<Input> = [Input { path: font_path, description: "the regular font" }]
-  var list = WordList.empty()
-  if list_path is some(path) {
-    list = read_list(io.read(path))
-    inputs.push(Input { path, description: "the word list" })
-  }
-
+  if list_path is some(path) { inputs.push(Input { path, description: "the word list" }) }
   publish(regular, list, inputs, folder, options)
 }
 
-fn publish(regular: Font, list: WordList, inputs: [Input], folder: Path, options: Options) -> Bool {
-  claim if succeeds { is_published(regular, list, folder, options) }
+fn read_words(list_path: Path?) -> WordList {
+  claim if succeeds and list_path is some(path) {
+    any io.read(from, _) returned file { from == path and result == read_list(file) }
+  }
 
-  styled = Style.all.map(style => styled_font(regular, style, options.settings()))
+  if list_path is some(path) { read_list(io.read(path)) } else { WordList.empty() }
+}
+
+fn publish(regular: Font, list: WordList, inputs: [Input], folder: Path, options: Options) -> Bool {
+  claim if succeeds { is_published(regular, list, folder, options, result) }
+
+  styled = styled_fonts(regular, options.settings())
   checks = check_list(regular, styled, list, options.width)
   save_all(outputs_for(regular, styled, list, checks, options), folder, inputs)
   for derived in styled { io.write_stdout(report.describe(derived)) }
@@ -94,14 +92,33 @@ fn publish(regular: Font, list: WordList, inputs: [Input], folder: Path, options
   checks.all(checked => checked.reported.is_empty())
 }
 
-// Each styled font has been saved in both formats, and its unchanged glyphs have been listed.
-spec fn is_published(regular: Font, list: WordList, folder: Path, options: Options) -> Bool {
-  every style in Style.all {
-    derived = styled_font(regular, style, options.settings())
-    is_saved(folder, "{style.name}.bdf", bdf_writer.write_font(derived.font))
-      and is_saved(folder, "{style.name}.pkf", pack(derived.font, list.words(face_of(style))))
-      and any io.write_stdout(text) returned _ { text == report.describe(derived) }
-  }
+// Each styled font has been saved in both formats, and its unchanged glyphs have been listed. So
+// have the words that were reported.
+spec fn is_published(
+  regular: Font,
+  list: WordList,
+  folder: Path,
+  options: Options,
+  are_words_fine: Bool,
+) -> Bool {
+  styled = styled_fonts(regular, options.settings())
+  checks = check_list(regular, styled, list, options.width)
+  is_saved(folder, "regular.pkf", pack(regular, list.words(:regular)))
+    and every derived in styled {
+      is_saved(folder, "{derived.style.name}.bdf", bdf_writer.write_font(derived.font))
+        and is_saved(
+          folder,
+          "{derived.style.name}.pkf",
+          pack(derived.font, list.words(face_of(derived.style))),
+        )
+        and is_printed(report.describe(derived))
+    }
+    and every checked in checks { is_printed(report.describe_words(checked)) }
+    and are_words_fine == checks.all(checked => checked.reported.is_empty())
+}
+
+spec fn is_printed(wanted: Str) -> Bool {
+  any io.write_stdout(text) returned _ { text == wanted }
 }
 
 spec fn is_saved(folder: Path, name: Str, contents: [u8]) -> Bool {
@@ -109,6 +126,15 @@ spec fn is_saved(folder: Path, name: Str, contents: [u8]) -> Bool {
 }
 
 fn Options.settings(self) -> Settings { Settings { weight: @weight, rows_per_step: @slant } }
+
+fn styled_fonts(regular: Font, settings: Settings) -> List<Derived> {
+  claim result.size == Style.all.size
+  claim every index, derived in result {
+    derived.style == Style.all[index] and is_fairly_derived(regular, settings, derived)
+  }
+
+  Style.all.map(style => styled_font(regular, style, settings))
+}
 
 fn styled_font(regular: Font, style: Style, settings: Settings) -> Derived {
   claim result.style == style and is_fairly_derived(regular, settings, result)
@@ -125,6 +151,10 @@ fn outputs_for(
   checks: [Checked],
   options: Options,
 ) -> List<Output> {
+  claim if succeeds {
+    result.has(Output { name: "regular.pkf", contents: pack(regular, list.words(:regular)) })
+  }
+
   claim if succeeds {
     every derived in styled {
       result.has(Output {
@@ -190,7 +220,8 @@ fn complain(exit_code: u8, message: Str) -> u8 {
 }
 
 fn main() -> u8 {
-  claim if result == 0 { run returned _ or cli.report called }  // which also answers --help
+  claim if result == 0 { run returned true or cli.report called }  // which also answers --help
+  claim if result == 3 { run returned false or cli.report called }
 
   options = cli.read<Options>("macrons") catch e { return cli.report(e) }
   list_path = options.words?.path()
