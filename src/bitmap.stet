@@ -71,7 +71,11 @@ inline fn Bitmap.word(self, index: Int, y: Int) -> u64 {
   if 0 <= index < @words_per_row { @words[y * @words_per_row + index] } else { 0 }
 }
 
-pub fn Bitmap.has_ink(self, x: Int, y: Int) -> Bool { (@window(x, y) >> 63) == 1 }
+pub fn Bitmap.has_ink(self, x: Int, y: Int) -> Bool {
+  claim result == @is_ink(x, y)
+
+  (@window(x, y) >> 63) == 1
+}
 
 pub inline fn Bitmap.has_ink_in(self, columns: Span, y: Int) -> Bool {
   for x in columns.start..columns.end by word_size {

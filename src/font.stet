@@ -39,6 +39,10 @@ pub fn Font.find(self, character: Char) -> Size? {
   @glyphs.find_where(glyph => glyph.is_for(character))
 }
 
+pub spec fn Font.drawing_for(self, character: Char) -> Drawing? {
+  @glyphs[try @find(character)].drawing
+}
+
 pub fn Glyph.is_for(self, character: Char) -> Bool { @code == code_of(character) }
 
 pub fn code_of(character: Char) -> u32 { u32(Int(character)) }

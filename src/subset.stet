@@ -4,6 +4,16 @@ import ./word_list { Word }
 
 // Keeps the space, and each character of the words that the font has.
 pub fn cut_down(whole: Font, words: [Word]) -> Font {
+  // A word is drawn from the same glyphs as before, on lines of the same height.
+  claim result.ascent == whole.ascent, result.descent == whole.descent
+  claim every character: Char {
+    if is_needed(words, code_of(character)) {
+      result.drawing_for(character) == whole.drawing_for(character)
+    }
+  }
+
+  claim every glyph in result.glyphs { glyph.code is some(code) and is_needed(words, code) }
+
   needed = needed_codes(words)
   Font {
     ..whole,
@@ -11,10 +21,19 @@ pub fn cut_down(whole: Font, words: [Word]) -> Font {
   }
 }
 
+spec fn is_needed(words: [Word], code: u32) -> Bool {
+  code == 0x20
+    or words.any(word => word.spelling.char_list().any(character => Int(character) == code))
+}
+
 fn needed_codes(words: [Word]) -> Set<u32> {
+  claim every code: u32 { result.has(code) == is_needed(words, code) }
+
   var codes = Set.of([code_of(' ')])
-  for word in words {
-    for character in word.spelling.chars { codes.add(code_of(character)) }
+  for done, word in words {
+    invariant every code: u32 { codes.has(code) == is_needed(words[..done], code) }
+
+    codes.extend(word.spelling.char_list().map(code_of))
   }
 
   codes

@@ -2,7 +2,7 @@
 import ./bitmap { Span }
 import ./drawing { Drawing }
 import ./font { Font, code_of }
-import ./macron { Levels, find_macron, has_clear_macron, keeps_macron, needs_macron }
+import ./macron { Levels, find_macron, has_clear_macron, keeps_macron, needs_macron, stands_over }
 import ./safety { Reason }
 
 // A face's glyph, with what the check of a word has to know about it.
@@ -19,8 +19,39 @@ pub type Alphabet = Map<u32, Letter>
 
 // As in a packed font, only the first glyph of each code is used.
 pub fn alphabet_of(regular: Font, font: Font, refusals: [Reason?]) -> Alphabet {
+  require regular.glyphs.size == font.glyphs.size, refusals.size == font.glyphs.size
+  claim every character: Char {
+    if font.find(character) is some(at) {
+      result.get(code_of(character)) is some(letter)
+        and is_letter_for(
+          letter,
+          code_of(character),
+          regular.glyphs[at].drawing,
+          font.glyphs[at].drawing,
+          refusals[at],
+        )
+    } else {
+      not result.has(code_of(character))
+    }
+  }
+
   var alphabet = Alphabet()
   for index, glyph in font.glyphs {
+    invariant every character: Char {
+      if font.find(character) is some(at) and at < index {
+        alphabet.get(code_of(character)) is some(letter)
+          and is_letter_for(
+            letter,
+            code_of(character),
+            regular.glyphs[at].drawing,
+            font.glyphs[at].drawing,
+            refusals[at],
+          )
+      } else {
+        not alphabet.has(code_of(character))
+      }
+    }
+
     if glyph.code is some(code) and not alphabet.has(code) {
       alphabet[code] =
         letter_for(code, regular.glyphs[index].drawing, glyph.drawing, refusals[index])
@@ -31,6 +62,8 @@ pub fn alphabet_of(regular: Font, font: Font, refusals: [Reason?]) -> Alphabet {
 }
 
 fn letter_for(code: u32, regular: Drawing, drawing: Drawing, refusal: Reason?) -> Letter {
+  claim is_letter_for(result, code, regular, drawing, refusal)
+
   is_long = needs_macron(code)
   is_clear = is_long and has_clear_macron(regular) and keeps_macron(regular, drawing)
   Letter {
@@ -42,11 +75,30 @@ fn letter_for(code: u32, regular: Drawing, drawing: Drawing, refusal: Reason?) -
   }
 }
 
+spec fn is_letter_for(
+  letter: Letter,
+  code: u32,
+  regular: Drawing,
+  drawing: Drawing,
+  refusal: Reason?,
+) -> Bool {
+  letter.drawing == drawing
+    and letter.regular == regular
+    and letter.is_unchanged == (refusal is not none)
+    and letter.needs_macron == needs_macron(code)
+    and if letter.macron_levels is some(levels) {
+      find_macron(regular)?.levels == levels and stands_over(drawing, 0, drawing, levels)
+    }
+}
+
 pub data Placed { character: Char, letter: read Letter, pen: Int }
 
 pub data NoGlyph { character: Char }
 
 pub fn set_word(alphabet: Alphabet, characters: [Char]) -> List<Placed> fails NoGlyph {
+  claim succeeds == characters.all(character => alphabet.has(code_of(character)))
+  claim if succeeds { is_set_from(result, alphabet, characters) }
+
   var word = List<Placed>(), pen = 0
   for character in characters {
     letter = alphabet.get(code_of(character)) else fail NoGlyph { character }
@@ -57,26 +109,66 @@ pub fn set_word(alphabet: Alphabet, characters: [Char]) -> List<Placed> fails No
   word
 }
 
+pub spec fn is_set_from(word: [Placed], alphabet: Alphabet, characters: [Char]) -> Bool {
+  word.size == characters.size and every at, placed in word {
+    placed.character == characters[at]
+      and alphabet.get(code_of(characters[at])) == placed.letter
+      and placed.pen == pen_after(word, at)
+  }
+}
+
+// Where the pen rests after the first few glyphs.
+spec fn pen_after(word: [Placed], count: Int) -> Int {
+  before = word.get(count - 1) else return 0
+  before.pen + before.letter.drawing.advance
+}
+
 // The columns from a glyph's first ink to its last, measured from the start of its word.
 pub fn Placed.columns(self) -> Span {
   Span { start: @pen + @letter.drawing.left, end: @pen + @letter.drawing.right() }
 }
 
 pub fn Placed.has_ink(self, x: Int, level: Int) -> Bool {
+  claim result == @is_ink(x, level)
+
   drawing = @letter.drawing
   drawing.pixels.has_ink(x - @pen - drawing.left, drawing.top() - 1 - level)
 }
 
+pub spec fn Placed.is_ink(self, x: Int, level: Int) -> Bool {
+  @letter.drawing.is_ink(x - @pen, level)
+}
+
+// Whether a word's ink and its first and last pens are all within some columns.
+pub spec fn lies_within(word: [Placed], left: Int, right: Int) -> Bool {
+  left <= 0 <= right
+    and left <= pen_after(word, word.size) <= right
+    and every placed in word { placed.has_ink_within(left, right) }
+}
+
+spec fn Placed.has_ink_within(self, left: Int, right: Int) -> Bool {
+  every x: Int {
+    every level: Int {
+      if @is_ink(x, level) { left <= x < right }
+    }
+  }
+}
+
 // Spans the starting pen, the final pen and all of the ink.
-pub fn width_of(word: [Placed]) -> Int {
-  last = word.last() else return 0
+pub fn extent_of(word: [Placed]) -> Span {
+  claim lies_within(word, result.start, result.end)
+
+  last = word.last() else return Span { start: 0, end: 0 }
   final_pen = last.pen + last.letter.drawing.advance
   var left = min(0, final_pen), right = max(0, final_pen)
-  for placed in word {
+  for done, placed in word {
+    invariant left <= min(0, final_pen), max(0, final_pen) <= right
+    invariant every at in 0..done { word[at].has_ink_within(left, right) }
+
     if placed.letter.drawing.is_blank() { continue }
     left = min(left, placed.columns().start)
     right = max(right, placed.columns().end)
   }
 
-  right - left
+  Span { start: left, end: right }
 }

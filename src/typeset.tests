@@ -10,7 +10,7 @@ fn width(spelling: Str) -> Int {
   ])
 
   alphabet = alphabet_of(font, font, List<Reason?>.filled(font.glyphs.size, none))
-  width_of(set_word(alphabet, spelling.char_list()))
+  extent_of(set_word(alphabet, spelling.char_list())).size()
 }
 
 test width {

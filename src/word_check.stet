@@ -4,7 +4,7 @@ import ./font { Font }
 import ./safety { Reason }
 import ./style { Derived }
 import ./subset { cut_down }
-import ./typeset { Alphabet, alphabet_of, set_word, width_of }
+import ./typeset { Alphabet, alphabet_of, extent_of, set_word }
 import ./word_list { Face, Word, WordList, face_of }
 
 pub type Width = Int where it >= 1
@@ -71,7 +71,7 @@ fn problems_of(alphabet: Alphabet, characters: [Char], limit: Width?) -> List<Pr
   }
 
   if not are_macrons_clear(word) { problems.push(:unclear_macron) }
-  width = width_of(word)
+  width = extent_of(word).size()
   if limit is some(most) and width > most { problems.push(:too_wide(width)) }
   problems
 }
