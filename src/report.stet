@@ -40,6 +40,8 @@ fn code_name(code: u32) -> Text { "U+{code.hex(4).upper_ascii()}" }
 
 // A line of totals, and then one for each word that's reported.
 pub fn describe_words(checked: Checked) -> Text {
+  claim every reported in checked.reported { result.contains(word_line(reported)) }
+
   counts = "{checked.fine_count} fine, {checked.reported.size} reported"
   var text =
     "{checked.face.name} words: {counts}, {checked.font.coded_glyphs().size} glyphs packed\n"

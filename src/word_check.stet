@@ -1,10 +1,10 @@
 // Finds what's wrong with each of a face's words.
-import ./clearance { are_macrons_clear }
+import ./clearance { are_macrons_clear, has_every_macron_clear }
 import ./font { Font }
 import ./safety { Reason }
 import ./style { Derived }
 import ./subset { cut_down }
-import ./typeset { Alphabet, alphabet_of, extent_of, set_word }
+import ./typeset { Alphabet, alphabet_of, extent_of, is_set_from, lies_within, set_word }
 import ./word_list { Face, Word, WordList, face_of }
 
 pub type Width = Int where it >= 1
@@ -27,9 +27,26 @@ pub fn check_list(
   list: WordList,
   limit: Width?,
 ) -> List<Checked> {
+  claim if not list.words(:regular).is_empty() {
+    alphabet = alphabet_of(regular, regular, nothing_refused(regular))
+    any checked in result {
+      is_check_of(checked, :regular, alphabet, list.words(:regular), limit)
+    }
+  }
+
+  claim every derived in styled {
+    face = face_of(derived.style)
+    if not list.words(face).is_empty() {
+      alphabet = alphabet_of(regular, derived.font, derived.refusals)
+      any checked in result {
+        is_check_of(checked, face, alphabet, list.words(face), limit)
+      }
+    }
+  }
+
   var checks = List<Checked>()
   if not list.words(:regular).is_empty() {
-    refusals = List<Reason?>.filled(regular.glyphs.size, none)
+    refusals = nothing_refused(regular)
     checks.push(check_face(:regular, regular, regular, refusals, list.words(:regular), limit))
   }
 
@@ -45,6 +62,37 @@ pub fn check_list(
   checks
 }
 
+fn nothing_refused(font: Font) -> List<Reason?> { List<Reason?>.filled(font.glyphs.size, none) }
+
+// Each word is either reported or fine, and the rest are counted.
+spec fn is_check_of(
+  checked: Checked,
+  face: Face,
+  alphabet: Alphabet,
+  words: [Word],
+  limit: Width?,
+) -> Bool {
+  checked.face == face
+    and checked.fine_count + checked.reported.size == words.size
+    and every word in words {
+      checked.reported.any(reported => reported.word == word)
+        or is_fine(alphabet, word.spelling.char_list(), limit)
+    }
+}
+
+// A word has all its glyphs and none that's unchanged, has every macron clear, and fits the width.
+spec fn is_fine(alphabet: Alphabet, characters: [Char], limit: Width?) -> Bool {
+  opaque
+
+  word = set_word(alphabet, characters) catch _ { return false }
+  extent = extent_of(word)
+  is_set_from(word, alphabet, characters)
+    and word.all(placed => not placed.letter.is_unchanged)
+    and has_every_macron_clear(word)
+    and lies_within(word, extent.start, extent.end)
+    and if limit is some(most) { extent.end - extent.start <= most }
+}
+
 fn check_face(
   face: Face,
   regular: Font,
@@ -53,6 +101,8 @@ fn check_face(
   words: [Word],
   limit: Width?,
 ) -> Checked {
+  claim is_check_of(result, face, alphabet_of(regular, font, refusals), words, limit)
+
   alphabet = alphabet_of(regular, font, refusals)
   var reported = List<Reported>()
   for word in words {
@@ -64,6 +114,8 @@ fn check_face(
 }
 
 fn problems_of(alphabet: Alphabet, characters: [Char], limit: Width?) -> List<Problem> {
+  claim if result.is_empty() { is_fine(alphabet, characters, limit) }
+
   word = set_word(alphabet, characters) catch missing { return [:no_glyph(missing.character)] }
   var problems = List<Problem>()
   if word.first_where(placed => placed.letter.is_unchanged) is some(placed) {
