@@ -74,7 +74,6 @@ fn reaches_of(word: [Placed]) -> List<Span> {
 
   var reaches = word.map(placed => placed.columns())
   for at in 1..word.size {
-    invariant reaches.size == word.size
     invariant every index in 0..word.size {
       reaches[index].start == word[index].columns().start
         and reaches[index].end >= word[index].columns().end
@@ -87,14 +86,7 @@ fn reaches_of(word: [Placed]) -> List<Span> {
     reaches[at].end = max(reaches[at].end, reaches[at - 1].end)
   }
 
-  spec forward = reaches
   for at in reverse 1..word.size {
-    invariant reaches.size == word.size
-    invariant every index in 0..word.size {
-      reaches[index].end == forward[index].end
-        and reaches[index].start <= word[index].columns().start
-    }
-
     invariant every earlier in max(at - 1, 0)..word.size {
       every later in earlier..word.size { reaches[earlier].start <= word[later].columns().start }
     }

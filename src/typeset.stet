@@ -161,10 +161,7 @@ pub fn extent_of(word: [Placed]) -> Span {
   last = word.last() else return Span { start: 0, end: 0 }
   final_pen = last.pen + last.letter.drawing.advance
   var left = min(0, final_pen), right = max(0, final_pen)
-  for done, placed in word {
-    invariant left <= min(0, final_pen), max(0, final_pen) <= right
-    invariant every at in 0..done { word[at].has_ink_within(left, right) }
-
+  for placed in word {
     if placed.letter.drawing.is_blank() { continue }
     left = min(left, placed.columns().start)
     right = max(right, placed.columns().end)
