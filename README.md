@@ -1,11 +1,13 @@
 # Bold That Keeps the Macrons
 
 `macrons` derives bold, slanted and underlined bitmap fonts from one regular BDF font. It keeps
-macrons separate, and the small openings in letters clear.
+macrons separate, and the small openings in letters clear. It can also check a dictionary's words in
+each face, and pack only the glyphs that they need.
 
     stet release -o out/macrons
     out/macrons example/kupu.bdf tmp/fonts
     out/macrons example/kupu.bdf tmp/fonts --weight 2 --slant 3 --text 'Kia ora, e te whānau'
+    out/macrons example/kupu.bdf tmp/fonts --words words.txt --width 120
 
 It saves these in the folder, in place of any earlier ones:
 - `bold.bdf`, `slanted.bdf` and `underlined.bdf`, with each glyph trimmed to its ink.
@@ -23,10 +25,36 @@ A glyph that can't be styled safely is left unchanged, framed on the proof sheet
 | `-s`, `--slant N` | the rows for each pixel of lean, at least 3 | 4 |
 | `-t`, `--text TEXT` | the text at the top of the proof sheet | some Māori words |
 | `-z`, `--zoom N` | how much the proof sheet is enlarged | 3 |
+| `--words FILE` | the words to check, and to pack glyphs for | |
+| `--width N` | how many pixels wide one of those words may be, at least 1 | any width |
 
-It exits with 0 even if glyphs were listed, with 1 for a damaged font, and with 2 for a wrong option
-or a file that can't be read or saved. A font of 65,536 glyphs takes a few seconds. The proof sheet
-isn't compressed, so for a font that large use `--zoom 1`, which makes it a ninth of the size.
+It exits with 0 even if glyphs were listed, with 1 for a damaged font or word list, with 2 for a
+wrong option or a file that can't be read or saved, and with 3 if a word was reported. A font of
+65,536 glyphs takes a few seconds. The proof sheet isn't compressed, so for a font that large use
+`--zoom 1`, which makes it a ninth of the size.
+
+## Checking words
+The word list is UTF-8, and may have a byte-order mark, CRLF and blank lines. A line with a tab names
+one face before its first tab: `regular`, `bold`, `slanted` or `underlined`. Any other line is for
+all four. Spaces and later tabs separate words, which are taken exactly as spelled. A list of 100,000
+lines takes about a second.
+
+Each word is set alone in each of its faces, as the device would set it. Those that have problems
+are reported after the unchanged glyphs, each at the first line that gives it to that face:
+
+    bold words: 1 fine, 1 reported, 4 glyphs packed
+      line 2, kākā: U+0101 is unchanged; a macron isn't clear; 26 pixels wide
+
+| Problem | What it means |
+|-|-|
+| `no glyph for U+014D` | That's the first character that the font lacks. Nothing more is checked. |
+| `U+0101 is unchanged` | That's the first character whose glyph is listed for this face. |
+| `a macron isn't clear` | It isn't above its own vowel with a blank row between, or it touches another character's ink. A U+0304 has to follow a, e, i, o, u or one of their capitals. |
+| `26 pixels wide` | The ink and the first and last pen span more than `--width`. |
+
+Everything is saved even if words are reported, and the proof sheet then ends with each face's first
+20 of them. A face's `.pkf` file holds only the space and the characters of its words, reported or
+not. A face that's given no words keeps its whole `.pkf` file, and the BDF fonts are always whole.
 
 ## How far to trust it
 **Checked on every glyph, as the program runs.** A glyph that fails a check is left unchanged.
@@ -39,10 +67,20 @@ isn't compressed, so for a font that large use `--zoom 1`, which makes it a nint
 **Proved.**
 - Each styled font has every glyph, with its name and code. Each has passed those checks, or else is
   unchanged and has a reason recorded. A combining macron is checked against the new font's vowels.
-- A run that succeeds has saved each of those fonts in both formats, and has printed a line for each
-  unchanged glyph. This stops at the functions that read a font, write one and word a line.
-- Nothing is saved at a path that led to the regular font when the saving began, and the program
-  changes files in no other way, except to make the folder.
+- A run that exits with 0 or 3 has saved each of those fonts as BDF, and each face packed, whole or
+  cut down to its words. It has printed a line for each unchanged glyph and each reported word, and 0
+  means that no word was reported. This stops at the functions that read a font or a word list, write
+  a font and word a line.
+- Nothing is saved at a path that led to the regular font or the word list when the saving began, and
+  the program changes files in no other way, except to make the folder.
+- A cut-down font has the whole one's ascent and descent, and the same pixels and advance for the
+  space and each character of its words. It has no other character. Packing it is only tested.
+- Each word of a face is either reported or fine. A fine word has a glyph for each character, none of
+  them unchanged, and its ink and its first and last pen fit the width.
+- In a fine word, each U+0304 follows a vowel, and a macron was found on each letter that needs one.
+  Each has a wholly blank row between it and its vowel, lies neither all to the left of it nor all to
+  the right, and touches no ink of another character, even at a corner. Finding the macron and the
+  vowel is only tested.
 - A macron that was found and passes its check has a wholly blank row between it and its vowel, and
   lies neither all to the left of the vowel nor all to the right.
 - No pixel of an underline touches a styled letter, even at a corner, whether its own or another in
@@ -64,8 +102,11 @@ isn't compressed, so for a font that large use `--zoom 1`, which makes it a nint
   It leaves out a combining macron, which can touch the letter before its vowel when it's slanted.
 - That the underline is drawn in all of the columns that were chosen, and stays clear of the macrons
   in the next line of text.
-- Reading and writing each format, that no output replaces another, the wording of the list, and the
-  proof sheet.
+- That a word is only reported for the problems that it has, and that a macron's middle is within a
+  pixel of its vowel. Random words in random fonts are compared with a check that goes a pixel at a
+  time, and a script reads the saved packed fonts to compare their glyphs and measure words.
+- Reading and writing each format, that no output replaces another, reading the word list, the
+  wording of the reports, and the proof sheet.
 
 ## The packed format
 A `.pkf` file is for a small device, which can search and draw it in place. Its fixed-size numbers
