@@ -37,7 +37,7 @@ wrong option or a file that can't be read or saved, and with 3 if a word was rep
 The word list is UTF-8, and may have a byte-order mark, CRLF and blank lines. A line with a tab names
 one face before its first tab: `regular`, `bold`, `slanted` or `underlined`. Any other line is for
 all four. Spaces and later tabs separate words, which are taken exactly as spelled. A list of 100,000
-lines takes about a second.
+lines takes a few seconds at most.
 
 Each word is set alone in each of its faces, as the device would set it. Those that have problems
 are reported after the unchanged glyphs, each at the first line that gives it to that face:
@@ -67,10 +67,10 @@ not. A face that's given no words keeps its whole `.pkf` file, and the BDF fonts
 **Proved.**
 - Each styled font has every glyph, with its name and code. Each has passed those checks, or else is
   unchanged and has a reason recorded. A combining macron is checked against the new font's vowels.
-- A run that exits with 0 or 3 has saved each of those fonts as BDF, and each face packed, whole or
-  cut down to its words. It has printed a line for each unchanged glyph and each reported word, and 0
+- A run that gets past its options and exits with 0 or 3 has saved each of those fonts as BDF, and
+  all four faces packed. It has printed a line for each unchanged glyph and each reported word, and 0
   means that no word was reported. This stops at the functions that read a font or a word list, write
-  a font and word a line.
+  a font, choose to pack it whole or cut down, and word a line.
 - Nothing is saved at a path that led to the regular font or the word list when the saving began, and
   the program changes files in no other way, except to make the folder.
 - A cut-down font has the whole one's ascent and descent, and the same pixels and advance for the
