@@ -1,9 +1,10 @@
 # Notes
 
 ## Open questions
-- **Is a line of only spaces and tabs blank?** A line with a tab has to name a face, but blank lines
-  are allowed. Here it's blank, since a spreadsheet saves an empty row that way. A word that has
-  only a tab before it is refused, as having an unknown face.
+- **May a letter with a macron borrow its plain letter?** By the words of the ticket for `--borrow`,
+  ā is an accented letter, and would borrow a. But the device would then draw kākā as kaka, which is
+  another word, and rule 3 says that a macron stays above its vowel. So here no letter that needs a
+  macron borrows, not even ǖ or ḡ, and its words are reported as having no glyph for it.
 
 ## Rules that must always hold
 1. Every letter has as many separate pieces and enclosed holes as it had.
@@ -16,6 +17,9 @@
 8. Every word that I gave draws pixel for pixel the same from its cut-down font as from the whole
    one, with the same ascent and descent.
 9. A word that's called fine has all its glyphs, has every macron clear, and fits the width.
+10. A character that my font has is always drawn from its own glyph.
+11. I'm told of every glyph that's borrowed.
+12. Without `--borrow`, nothing is borrowed, and nothing is said about borrowing.
 
 ## Other rules
 - The regular font is read as BDF, and its codes as Unicode. In another encoding a clear macron is
@@ -63,6 +67,8 @@
 
 ## Other rules for my words
 - Only spaces and tabs separate words. Any other character, such as a no-break space, is part of one.
+- A line of only spaces and tabs is blank. A word that has only a tab before it is refused, as having
+  an unknown face.
 - A word counts once in each face, at the first line that gives it to that face. Spellings aren't
   normalized, so ā and an a with U+0304 make different words.
 - A word is set alone, from the first glyph of each code. It's that glyph that counts as unchanged.
@@ -76,3 +82,13 @@
 - In the report, a word's control characters are shown as U+FFFD.
 - The proof sheet ends with a block for each face that has reported words, with one word to a line.
   A word that passes 4,000 pixels carries on in the next line.
+
+## Other rules for borrowing
+- With `--borrow`, a character of my words that the regular font lacks borrows its plain form, if the
+  font has that. Only accented letters and the four curly quotes ‘ ’ “ ” have plain forms.
+- An accented letter is one character that Unicode spells in full as one of A to Z or a to z and then
+  one or more marks. So the angstrom sign borrows A, but the kelvin sign, ø and ǽ borrow nothing.
+- All comes out as though the regular font had ended with a copy of the plain form's first glyph for
+  each, in rising order of code. So a face that has no words packs the copies too.
+- The proof sheet's `--text` borrows nothing itself, but is drawn with what my words borrowed.
+- The borrowed glyphs are listed once everything is saved, so a run that can't save lists none.
