@@ -26,7 +26,7 @@ spec fn is_needed(words: [Word], code: u32) -> Bool {
     or words.any(word => word.spelling.char_list().any(character => Int(character) == code))
 }
 
-fn needed_codes(words: [Word]) -> Set<u32> {
+pub fn needed_codes(words: [Word]) -> Set<u32> {
   claim every code: u32 { result.has(code) == is_needed(words, code) }
 
   var codes = Set.of([code_of(' ')])
