@@ -2,12 +2,13 @@
 //
 // Reads the regular font, saves the styled ones and a proof sheet in the folder, and lists any
 // glyphs that were left unchanged. Given a word list, it checks each word, and packs only the
-// glyphs that the words need.
+// glyphs that the words need. It may first add the glyphs that they borrow.
 import cli
 import io
 import system
 import ./bdf_reader { Damaged, read_font }
 import ./bdf_writer
+import ./borrow { Loan, find_loans, with_loans }
 import ./font { Font, Scale, Weight }
 import ./naming
 import ./packed
@@ -30,7 +31,10 @@ data Options {
   zoom: Scale = 3,         // draw the proof sheet at N times its size
   words: cli.File?,        // check the words in this list, and pack only the glyphs that they need
   width: Width?,           // report the words that are more than N pixels wide
-} where width is none or words is not none, "--width needs --words"
+  borrow: Bool,            // let those words borrow a plain letter or a straight quote
+}
+  where width is none or words is not none, "--width needs --words",
+    not borrow or words is not none, "--borrow needs --words"
 
 Options is cli.Cli {
   font as "FONT"
@@ -61,16 +65,23 @@ fn run(font_path: Path, list_path: Path?, folder: Path, options: Options) -> Boo
   claim if succeeds {
     any io.read(from, _) returned file {
       from == font_path and read_font(file) succeeds and any read_words(words_from) returned list {
-        words_from == list_path and is_published(read_font(file), list, folder, options, result)
+        loans = loans_for(read_font(file), list, options)
+        words_from == list_path
+          and is_published(with_loans(read_font(file), loans), loans, list, folder, options, result)
       }
     }
   }
 
-  regular = read_font(io.read(font_path))
+  own = read_font(io.read(font_path))
   list = read_words(list_path)
+  loans = loans_for(own, list, options)
   var inputs: List<Input> = [Input { path: font_path, description: "the regular font" }]
   if list_path is some(path) { inputs.push(Input { path, description: "the word list" }) }
-  publish(regular, list, inputs, folder, options)
+  publish(with_loans(own, loans), loans, list, inputs, folder, options)
+}
+
+fn loans_for(own: Font, list: WordList, options: Options) -> List<Loan> {
+  if options.borrow { find_loans(own, list) } else { [] }
 }
 
 fn read_words(list_path: Path?) -> WordList {
@@ -81,21 +92,31 @@ fn read_words(list_path: Path?) -> WordList {
   if list_path is some(path) { read_list(io.read(path)) } else { WordList.empty() }
 }
 
-fn publish(regular: Font, list: WordList, inputs: [Input], folder: Path, options: Options) -> Bool {
-  claim if succeeds { is_published(regular, list, folder, options, result) }
+// The regular font already ends with the glyphs that were borrowed.
+fn publish(
+  regular: Font,
+  loans: [Loan],
+  list: WordList,
+  inputs: [Input],
+  folder: Path,
+  options: Options,
+) -> Bool {
+  claim if succeeds { is_published(regular, loans, list, folder, options, result) }
 
   styled = styled_fonts(regular, options.settings())
   checks = check_list(regular, styled, list, options.width)
   save_all(outputs_for(regular, styled, list, checks, options), folder, inputs)
+  if options.borrow { io.write_stdout(report.describe_loans(loans)) }
   for derived in styled { io.write_stdout(report.describe(derived)) }
   for checked in checks { io.write_stdout(report.describe_words(checked)) }
   checks.all(checked => checked.reported.is_empty())
 }
 
 // Each styled font has been saved in both formats, and its unchanged glyphs have been listed. So
-// have the words that were reported.
+// have the glyphs that were borrowed, and the words that were reported.
 spec fn is_published(
   regular: Font,
+  loans: [Loan],
   list: WordList,
   folder: Path,
   options: Options,
@@ -113,6 +134,7 @@ spec fn is_published(
         )
         and is_printed(report.describe(derived))
     }
+    and (not options.borrow or is_printed(report.describe_loans(loans)))
     and every checked in checks { is_printed(report.describe_words(checked)) }
     and are_words_fine == checks.all(checked => checked.reported.is_empty())
 }

@@ -285,3 +285,142 @@ test "a macron that hangs back can touch the letter before, and widens its word"
       line 2, īa: 9 pixels wide
     """)
 }
+
+// Runs the command on a font and a word list, and compares all that it prints.
+fn expect_printed(font: Font, list: Str, options: Str, exit_code: Int, printed: Str) {
+  with_tool(() => {
+    write_file("font.bdf", bdf_writer.write_font(font))
+    write_file("words.txt", list)
+    expect run_command("font.bdf out --words words.txt {options}")
+      == CommandResult { exit_code, stdout: "{printed}\n" }
+  })
+}
+
+test "accented letters borrow their plain letters" with scenarios {
+  expect_printed(example_with(" acefinpt"), "piñata café\n", "--borrow", 0, """
+    borrowed: 2
+      U+00E9 from U+0065
+      U+00F1 from U+006E
+    bold: 11 styled, 0 unchanged
+    slanted: 11 styled, 0 unchanged
+    underlined: 11 styled, 0 unchanged
+    regular words: 2 fine, 0 reported, 9 glyphs packed
+    bold words: 2 fine, 0 reported, 9 glyphs packed
+    slanted words: 2 fine, 0 reported, 9 glyphs packed
+    underlined words: 2 fine, 0 reported, 9 glyphs packed
+    """)
+}
+
+test "curly quotes borrow straight ones" with scenarios {
+  var font = with_glyph(example_with(" aiks"), '"', letter("#.# #.# #.#", 5))
+  font = with_glyph(font, '\'', letter("# # #", 5))
+  expect_printed(font, "regular\t“kai”\n \t \nslanted\t‘kai’ kai’s\n", "--borrow", 0, """
+    borrowed: 4
+      U+2018 from U+0027
+      U+2019 from U+0027
+      U+201C from U+0022
+      U+201D from U+0022
+    bold: 11 styled, 0 unchanged
+    slanted: 11 styled, 0 unchanged
+    underlined: 11 styled, 0 unchanged
+    regular words: 1 fine, 0 reported, 6 glyphs packed
+    slanted words: 2 fine, 0 reported, 7 glyphs packed
+    """)
+}
+
+test "a character that the font has is drawn from its own glyph" with scenarios {
+  wide = Drawing(8, 1, 0, picture("...#. ..#.. ..... .###. #...# ##### #.... #...# .###."))
+  font = with_glyph(example_with(" acef"), 'é', wide)
+  expect_printed(font, "regular\tcafé cafe\n", "--borrow --width 22", 3, """
+    borrowed: 0
+    bold: 6 styled, 0 unchanged
+    slanted: 6 styled, 0 unchanged
+    underlined: 6 styled, 0 unchanged
+    regular words: 1 fine, 1 reported, 6 glyphs packed
+      line 1, café: 24 pixels wide
+    """)
+}
+
+test "a character that can't borrow is reported under its own code" with scenarios {
+  font = with_glyph(example_with(" aeikot"), '=', letter("#### .... ####", 2))
+  expect_printed(font, "regular\tñ tø a≠e te\u{301} ‘kai’ Éte\nregular\tïñ\n", "--borrow", 3, """
+    borrowed: 1
+      U+00EF from U+0069
+    bold: 9 styled, 0 unchanged
+    slanted: 9 styled, 0 unchanged
+    underlined: 9 styled, 0 unchanged
+    regular words: 0 fine, 7 reported, 7 glyphs packed
+      line 1, ñ: no glyph for U+00F1
+      line 1, tø: no glyph for U+00F8
+      line 1, a≠e: no glyph for U+2260
+      line 1, te\u{301}: no glyph for U+0301
+      line 1, ‘kai’: no glyph for U+2018
+      line 1, Éte: no glyph for U+00C9
+      line 2, ïñ: no glyph for U+00F1
+    """)
+}
+
+test "a borrowed glyph is measured like any other" with scenarios {
+  expect_printed(example_with(" EVeilmt"), "bold\tViệt Émile\n", "--borrow --width 27", 3, """
+    borrowed: 2
+      U+00C9 from U+0045
+      U+1EC7 from U+0065
+    bold: 10 styled, 0 unchanged
+    slanted: 10 styled, 0 unchanged
+    underlined: 10 styled, 0 unchanged
+    bold words: 1 fine, 1 reported, 9 glyphs packed
+      line 1, Émile: 30 pixels wide
+    """)
+}
+
+test "a borrowed glyph that can't be styled is listed like any other" with scenarios {
+  var font = example_with(" as")
+  backward = Drawing(-1, 0, 5, picture("# # #"))
+  font.glyphs.push(Glyph { name: "quotesingle", code: 0x27, drawing: backward })
+  expect_printed(font, "bold\ta’s\n", "--borrow", 3, """
+    borrowed: 1
+      U+2019 from U+0027
+    bold: 3 styled, 2 unchanged
+      U+0027 quotesingle: it moves the pen to the left
+      U+2019 uni2019: it moves the pen to the left
+    slanted: 3 styled, 2 unchanged
+      U+0027 quotesingle: it moves the pen to the left
+      U+2019 uni2019: it moves the pen to the left
+    underlined: 3 styled, 2 unchanged
+      U+0027 quotesingle: it moves the pen to the left
+      U+2019 uni2019: it moves the pen to the left
+    bold words: 0 fine, 1 reported, 4 glyphs packed
+      line 1, a’s: U+2019 is unchanged
+    """)
+}
+
+test "a long vowel is never drawn as a short one" with scenarios {
+  expect_printed(example_with(" ak"), "bold\tkākā kàkà\n", "--borrow", 3, """
+    borrowed: 1
+      U+00E0 from U+0061
+    bold: 4 styled, 0 unchanged
+    slanted: 4 styled, 0 unchanged
+    underlined: 4 styled, 0 unchanged
+    bold words: 1 fine, 1 reported, 3 glyphs packed
+      line 1, kākā: no glyph for U+0101
+    """)
+}
+
+test "nothing is borrowed without --borrow" with scenarios {
+  expect_printed(example_with(" acefinpt"), "regular\tpiñata café\n", "", 3, """
+    bold: 9 styled, 0 unchanged
+    slanted: 9 styled, 0 unchanged
+    underlined: 9 styled, 0 unchanged
+    regular words: 0 fine, 2 reported, 7 glyphs packed
+      line 1, piñata: no glyph for U+00F1
+      line 1, café: no glyph for U+00E9
+    """)
+}
+
+test "--borrow needs a word list" with scenarios {
+  with_tool(() => {
+    expect run_command("kupu.bdf out --borrow")
+      == CommandResult { exit_code: 2, stderr: "macrons: --borrow needs --words (see --help)\n" }
+    expect read_file_bytes("out/regular.pkf") is none
+  })
+}

@@ -1,9 +1,21 @@
-// Tells the user what happened to each style, and to their words.
+// Tells the user what was borrowed, and what happened to each style and to their words.
 import printf
+import ./borrow { Loan }
 import ./font { Glyph, code_of }
 import ./safety { Reason }
 import ./style { Derived }
 import ./word_check { Checked, Problem, Reported }
+
+// A count, and then a line for each glyph that was borrowed.
+pub fn describe_loans(loans: [Loan]) -> Text {
+  var text = "borrowed: {loans.size}\n"
+  for loan in loans { text.add(loan_line(loan)) }
+  text
+}
+
+fn loan_line(loan: Loan) -> Text {
+  "  {code_name(code_of(loan.character))} from {code_name(code_of(loan.plain))}\n"
+}
 
 // A line of totals, and then one for each glyph that was left unchanged.
 pub fn describe(derived: Derived) -> Text {
