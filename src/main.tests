@@ -151,17 +151,19 @@ test "a face that's given words packs only what they need, and all else stays wh
   })
 }
 
+const output_names =
+  "regular.pkf bold.bdf bold.pkf slanted.bdf slanted.pkf underlined.bdf underlined.pkf proof.png"
+
 test "the word list is never written over" with scenarios {
-  names =
-    "regular.pkf bold.bdf bold.pkf slanted.bdf slanted.pkf underlined.bdf underlined.pkf proof.png"
-  name = each(names.words().list())
+  name = each(output_names.words().list())
   with_tool(() => {
     write_file("out/{name}", "kaka\n")
     expect run_command("kupu.bdf out --words out/{name}")
       == CommandResult { exit_code: 2, stderr: "macrons: {name} would replace the word list\n" }
 
     expect saved("out/{name}") == "kaka\n"
-    expect names.words().filter(other => read_file_bytes("out/{other}") is not none) == [name]
+    expect output_names.words().filter(other => read_file_bytes("out/{other}") is not none)
+      == [name]
   })
 }
 
@@ -422,5 +424,57 @@ test "--borrow needs a word list" with scenarios {
     expect run_command("kupu.bdf out --borrow")
       == CommandResult { exit_code: 2, stderr: "macrons: --borrow needs --words (see --help)\n" }
     expect read_file_bytes("out/regular.pkf") is none
+  })
+}
+
+// In rising order of code. With so few, a font repeats some and lacks others.
+table Sample       | character: Char | lender: Char? {
+  apostrophe       | '\''            | none
+  short_a          | 'a'             | none
+  short_e          | 'e'             | none
+  a_umlaut         | 'ä'             | 'a'
+  e_acute          | 'é'             | 'e'
+  long_a           | 'ā'             | none
+  macron           | '\u{304}'       | none
+  e_with_two_marks | 'ệ'             | 'e'
+  closing_quote    | '’'             | '\''
+}
+
+test "all comes out as though the font had ended with the copies" (
+  coded: List<Sample?>,
+  lines: List<(word_list.Face, List<Sample>)>,
+  seed: u32,
+) with scenarios {
+  glyphs = List.filled_by(coded.size, index => {
+    own_seed = seed +% u32(index)
+    drawing = Drawing(Int(own_seed % 7) - 1, -1, -3, noise(own_seed))
+    Glyph { name: "own", code: coded[index].map(sample => u32(Int(sample.character))), drawing }
+  })
+
+  own = Font { ..read_font(example_file), glyphs }
+  var longer = copy own, listing = ""
+  for sample in Sample.all {
+    lender = sample.lender else continue
+    first = glyphs.first_where(glyph => glyph.is_for(lender)) else continue
+    if coded.has(sample) or not lines.any(line => line.1.has(sample)) { continue }
+    code = u32(Int(sample.character))
+    digits = code.hex(4).upper_ascii()
+    longer.glyphs.push(Glyph { name: "uni{digits}".bytes, code, drawing: first.drawing })
+    listing.add("  U+{digits} from U+{Int(lender).hex(4).upper_ascii()}\n")
+  }
+
+  list = lines.map(((face, word)) => {
+    "{face.name}\t{word.map(sample => "{sample.character}").join("")}\n"
+  })
+
+  with_tool(() => {
+    write_file("own.bdf", bdf_writer.write_font(own))
+    write_file("longer.bdf", bdf_writer.write_font(longer))
+    write_file("words.txt", list.join(""))
+    options = "--words words.txt --width 30 --zoom 1 --text 'äé ệ’'"
+    expected = run_command("longer.bdf expected {options}")
+    stdout = "borrowed: {longer.glyphs.size - glyphs.size}\n{listing}{expected.stdout}"
+    expect run_command("own.bdf out {options} --borrow") == CommandResult { ..expected, stdout }
+    for name in output_names.words() { expect saved("out/{name}") == saved("expected/{name}") }
   })
 }
