@@ -1,0 +1,48 @@
+#!/usr/bin/env python3
+"""Runs the built program on all of Unicode and a large font, and checks what's borrowed by Python's
+own tables."""
+import os
+import string
+import subprocess
+import unicodedata
+
+EXAMPLE = os.path.join(os.path.dirname(__file__), "../example/kupu.bdf")
+QUOTES = {"‘": "'", "’": "'", "“": '"', "”": '"'}
+OWN = [chr(0x20000 + index) for index in range(65_000)] + [*"'\"é"]
+CHARACTERS = [chr(code) for code in range(0x21, 0x110000) if not 0xD800 <= code <= 0xDFFF]
+
+
+def plain_form(character):
+    letter, *marks = unicodedata.normalize("NFD", character)
+    is_accented = (
+        letter in string.ascii_letters
+        and marks
+        and all(unicodedata.category(mark).startswith("M") for mark in marks)
+    )
+    return letter if is_accented and "\u0304" not in marks else QUOTES.get(character)
+
+
+# The example's letters come last, where they take the longest to find.
+with open(EXAMPLE, encoding="utf-8") as file:
+    header, rest = file.read().split("CHARS 69\n")
+with open("font.bdf", "w", encoding="utf-8") as out:
+    out.write(f"{header}CHARS {69 + len(OWN)}\n")
+    for character in OWN:
+        out.write(f"STARTCHAR own\nENCODING {ord(character)}\nDWIDTH 2 0\n")
+        out.write("BBX 1 1 0 0\nBITMAP\n80\nENDCHAR\n")
+    out.write(rest)
+with open("words.txt", "w", encoding="utf-8") as out:
+    for start in range(0, len(CHARACTERS), 10):
+        out.write("".join(CHARACTERS[start : start + 10]) + "\n")
+
+command = [os.environ["PROGRAM"], "font.bdf", "out", "--words", "words.txt", "--borrow", "-z", "1"]
+result = subprocess.run(command, capture_output=True, encoding="utf-8", timeout=60)
+assert result.returncode == 3, result.stderr
+loans = [
+    f"  U+{ord(character):04X} from U+{ord(plain):04X}"
+    for character in CHARACTERS
+    if (plain := plain_form(character)) and character != "é"
+]
+assert len(loans) > 400
+totals = f"bold: {69 + len(OWN) + len(loans)} styled, 0 unchanged"
+assert result.stdout.split("\n")[: len(loans) + 2] == [f"borrowed: {len(loans)}", *loans, totals]
