@@ -81,6 +81,8 @@ fn run(font_path: Path, list_path: Path?, folder: Path, options: Options) -> Boo
 }
 
 fn loans_for(own: Font, list: WordList, options: Options) -> List<Loan> {
+  claim if options.borrow { result == find_loans(own, list) } else { result.is_empty() }
+
   if options.borrow { find_loans(own, list) } else { [] }
 }
 

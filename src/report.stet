@@ -8,6 +8,8 @@ import ./word_check { Checked, Problem, Reported }
 
 // A count, and then a line for each glyph that was borrowed.
 pub fn describe_loans(loans: [Loan]) -> Text {
+  claim every loan in loans { result.contains(loan_line(loan)) }
+
   var text = "borrowed: {loans.size}\n"
   for loan in loans { text.add(loan_line(loan)) }
   text

@@ -21,7 +21,7 @@ pub fn cut_down(whole: Font, words: [Word]) -> Font {
   }
 }
 
-spec fn is_needed(words: [Word], code: u32) -> Bool {
+pub spec fn is_needed(words: [Word], code: u32) -> Bool {
   code == 0x20
     or words.any(word => word.spelling.char_list().any(character => Int(character) == code))
 }
