@@ -84,11 +84,8 @@
   A word that passes 4,000 pixels carries on in the next line.
 
 ## Other rules for borrowing
-- With `--borrow`, a character of my words that the regular font lacks borrows its plain form, if the
-  font has that. Only accented letters and the four curly quotes ‘ ’ “ ” have plain forms.
-- An accented letter is one character that Unicode spells in full as one of A to Z or a to z and then
-  one or more marks. So the angstrom sign borrows A, but the kelvin sign, ø and ǽ borrow nothing.
-- All comes out as though the regular font had ended with a copy of the plain form's first glyph for
-  each, in rising order of code. So a face that has no words packs the copies too.
+- The angstrom sign borrows A, but the kelvin sign, ø and ǽ borrow nothing. A line under a letter, as
+  in ḇ, isn't a macron, so that letter borrows.
+- A face that has no words packs all of the copies, along with the rest of its glyphs.
 - The proof sheet's `--text` borrows nothing itself, but is drawn with what my words borrowed.
 - The borrowed glyphs are listed once everything is saved, so a run that can't save lists none.

@@ -7,7 +7,7 @@ each face, and pack only the glyphs that they need.
     stet release -o out/macrons
     out/macrons example/kupu.bdf tmp/fonts
     out/macrons example/kupu.bdf tmp/fonts --weight 2 --slant 3 --text 'Kia ora, e te whānau'
-    out/macrons example/kupu.bdf tmp/fonts --words words.txt --width 120
+    out/macrons example/kupu.bdf tmp/fonts --words words.txt --width 120 --borrow
 
 It saves these in the folder, in place of any earlier ones:
 - `bold.bdf`, `slanted.bdf` and `underlined.bdf`, with each glyph trimmed to its ink.
@@ -27,6 +27,7 @@ A glyph that can't be styled safely is left unchanged, framed on the proof sheet
 | `-z`, `--zoom N` | how much the proof sheet is enlarged | 3 |
 | `--words FILE` | the words to check, and to pack glyphs for | |
 | `--width N` | how many pixels wide one of those words may be, at least 1 | any width |
+| `--borrow` | whether those words may borrow a plain letter or a straight quote | they may not |
 
 It exits with 0 even if glyphs were listed, with 1 for a damaged font or word list, with 2 for a
 wrong option or a file that can't be read or saved, and with 3 if a word was reported. A font of
@@ -56,6 +57,22 @@ Everything is saved even if words are reported, and the proof sheet then ends wi
 20 of them. A face's `.pkf` file holds only the space and the characters of its words, reported or
 not. A face that's given no words keeps its whole `.pkf` file, and the BDF fonts are always whole.
 
+## Borrowing plain forms
+With `--borrow`, a character of the words that the regular font lacks borrows its plain form's glyph:
+- An accented letter borrows its plain letter, so é and ệ borrow e, and Ñ borrows N. That's any one
+  character that Unicode spells in full as one of A to Z or a to z, and then one or more marks.
+- ‘ and ’ borrow the straight apostrophe, and “ and ” borrow the straight quote.
+- **A letter with a macron never borrows,** since kākā would be drawn as kaka.
+
+A character that can't borrow, or whose plain form is missing too, is reported under its own code.
+Everything comes out as though the regular font had ended with a copy of each borrowed glyph, in
+rising order of code, with a name such as `uni00E9`. A cut-down font holds the plain form only if its
+words need that too. The copies are listed before all else, and don't change the exit code:
+
+    borrowed: 2
+      U+00E9 from U+0065
+      U+2019 from U+0027
+
 ## How far to trust it
 **Checked on every glyph, as the program runs.** A glyph that fails a check is left unchanged.
 - It has as many pieces and holes as the regular one. An underline adds its own pieces.
@@ -68,9 +85,14 @@ not. A face that's given no words keeps its whole `.pkf` file, and the BDF fonts
 - Each styled font has every glyph, with its name and code. Each has passed those checks, or else is
   unchanged and has a reason recorded. A combining macron is checked against the new font's vowels.
 - A run that gets past its options and exits with 0 or 3 has saved each of those fonts as BDF, and
-  all four faces packed. It has printed a line for each unchanged glyph and each reported word, and 0
-  means that no word was reported. This stops at the functions that read a font or a word list, write
-  a font, choose to pack it whole or cut down, and word a line.
+  all four faces packed. It has printed a line for each borrowed glyph, each unchanged glyph and each
+  reported word, and 0 means that no word was reported. This stops at the functions that read a font
+  or a word list, write a font, choose to pack it whole or cut down, and word a line.
+- Borrowing leaves the regular font's own glyphs as they are, and each character that it has is still
+  drawn from its own. Without `--borrow`, the font that's styled is just the one that was read.
+- With `--borrow`, a character is borrowed if, and only if, it's in the words, the font lacks it, and
+  the font has its plain form. It gets that glyph's pixels and advance. No letter that needs a macron
+  is borrowed. Finding the plain form, and which letters need a macron, is only tested.
 - Nothing is saved at a path that led to the regular font or the word list when the saving began, and
   the program changes files in no other way, except to make the folder.
 - A cut-down font has the whole one's ascent and descent, and the same pixels and advance for the
@@ -105,6 +127,9 @@ not. A face that's given no words keeps its whole `.pkf` file, and the BDF fonts
 - That a word is only reported for the problems that it has, and that a macron's middle is within a
   pixel of its vowel. Random words in random fonts are compared with a check that goes a pixel at a
   time, and a script reads the saved packed fonts to compare their glyphs and measure words.
+- Each character's plain form, which is tried on all of Unicode, and that the copies come once each,
+  in order and with their names. Random fonts that borrow are compared, file for file, with fonts that
+  end with the copies.
 - Reading and writing each format, that no output replaces another, reading the word list, the
   wording of the reports, and the proof sheet.
 
