@@ -80,58 +80,66 @@ words need that too. The copies are listed before all else, and don't change the
   face each other across one gap aren't told apart, so the check passes if either is left.
 - Its macron is still above its vowel, with a blank row between, and with any underline drawn.
 - A combining macron is still above each of a, e, i, o, u and their capitals that it was clear above.
+  That's checked against the new font's vowels.
 
-**Proved.**
-- Each styled font has every glyph, with its name and code. Each has passed those checks, or else is
-  unchanged and has a reason recorded. A combining macron is checked against the new font's vowels.
-- A run that gets past its options and exits with 0 or 3 has saved each of those fonts as BDF, and
-  all four faces packed. It has printed a line for each borrowed glyph, each unchanged glyph and each
-  reported word, and 0 means that no word was reported. This stops at the functions that read a font
-  or a word list, write a font, choose to pack it whole or cut down, and word a line.
-- Borrowing leaves the regular font's own glyphs as they are, and each character that it has is still
-  drawn from its own. Without `--borrow`, the font that's styled is just the one that was read.
-- With `--borrow`, a character is borrowed if, and only if, it's in the words, the font lacks it, and
-  the font has its plain form. It gets that glyph's pixels and advance. No letter that needs a macron
-  is borrowed. Finding the plain form, and which letters need a macron, is only tested.
-- Nothing is saved at a path that led to the regular font or the word list when the saving began, and
-  the program changes files in no other way, except to make the folder.
-- A cut-down font has the whole one's ascent and descent, and the same pixels and advance for the
-  space and each character of its words. It has no other character. Packing it is only tested.
+**Proved.** These rules are about the fonts and words once they've been read. Reading and writing
+the files is only tested. So is finding a glyph's macron, vowel and descender: the rules hold for the
+ones that were found. A letter needs a macron only if Unicode spells it with one, so an ä that stands
+for ā isn't checked in words, and may borrow a plain a.
+
+Styling:
+- Each styled font has every glyph, with its name and code. Each glyph has passed the checks above,
+  or else is unchanged and listed.
+- A macron that passes its check has a wholly blank row between it and its vowel, and lies neither
+  all to the left of the vowel nor all to the right.
+- No underline touches a styled letter in the same line of text, even at a corner. This leaves out a
+  glyph that's unchanged, and text that moves the pen left.
+- An underline is planned for the glyph's whole advance, except the descender and a pixel on each
+  side. That all of it is then drawn is only tested.
+
+Words:
 - Each word of a face is either reported or fine. A fine word has a glyph for each character, none of
-  them unchanged, and its ink and its first and last pen fit the width.
-- In a fine word, each U+0304 follows a vowel, and a macron was found on each letter that needs one.
-  Each has a wholly blank row between it and its vowel, lies neither all to the left of it nor all to
-  the right, and touches no ink of another character, even at a corner. Finding the macron and the
-  vowel is only tested.
-- A macron that was found and passes its check has a wholly blank row between it and its vowel, and
-  lies neither all to the left of the vowel nor all to the right.
-- No pixel of an underline touches a styled letter, even at a corner, whether its own or another in
-  the same line of text. This leaves out a glyph that's unchanged, and text that moves the pen left.
-- The columns that are chosen for an underline are all of the glyph's advance, except those of the
-  descender that was found and one on each side.
-- Drawing, trimming, moving and overlaying pictures put every pixel in its place, and the first and
-  last columns of ink are found exactly.
+  them unchanged, and fits the width.
+- In a fine word, a macron was found on each letter that needs one, and each U+0304 follows a vowel.
+  Each stands over its vowel as above, and touches no other character, even at a corner.
+- A cut-down font has the whole one's ascent and descent, and the same pixels and advance for the
+  space and each character of its words. It has no other character.
+
+Borrowing:
+- A character that the regular font has is always drawn from its own glyph.
+- With `--borrow`, a character of the words that the font lacks gets its plain form's pixels and
+  advance, if the font has that. Nothing else borrows, and no letter that needs a macron ever does.
+  Which plain form a character has is only tested.
+- Without `--borrow`, nothing is added to the font.
+
+Saving and reporting:
+- A run that exits with 0 or 3, unless it only printed help, has saved the three BDF fonts and the
+  four packed ones. It has printed a line for each borrowed glyph, each unchanged glyph and each
+  reported word. If it exits with 0, no word was reported.
+- Nothing is saved over the regular font or the word list, even through a link. That's judged once,
+  just before saving. The program changes files in no other way, except to make the folder.
 
 **Only tested.**
 - Counting pieces, holes and strokes, and finding openings, which the checks rely on. They're tried
   on examples, and all but the strokes are compared with versions that go a pixel at a time.
 - Which mark is the macron, which letters need one, and which vowels a combining one was clear above.
+- That bold glyphs get thicker and slanted ones lean, by the amounts that you asked for.
 - That the styles pass the checks, and don't just leave glyphs unchanged. Bold and slant keep the
   shape of every 4 by 3 picture and of random ones up to 135 pixels wide, and every style keeps the
   macrons of random vowels.
 - That bold or slanted neighbors stay apart, if they stood side by side without touching and both
   were styled. That includes glyphs with no blank column between them, and ink that overhangs.
   It leaves out a combining macron, which can touch the letter before its vowel when it's slanted.
-- That the underline is drawn in all of the columns that were chosen, and stays clear of the macrons
-  in the next line of text.
+- That the underline is drawn everywhere but in its break, and stays clear of the macrons in the next
+  line of text. It can run into one that already touches its own letter, as REVIEWS.md shows.
 - That a word is only reported for the problems that it has, and that a macron's middle is within a
   pixel of its vowel. Random words in random fonts are compared with a check that goes a pixel at a
   time, and a script reads the saved packed fonts to compare their glyphs and measure words.
 - Each character's plain form, which is tried on all of Unicode, and that the copies come once each,
   in order and with their names. Random fonts that borrow are compared, file for file, with fonts that
   end with the copies.
-- Reading and writing each format, that no output replaces another, reading the word list, the
-  wording of the reports, and the proof sheet.
+- Reading and writing each format, whether a face is packed whole or cut down, that no output
+  replaces another, reading the word list, the wording of the reports, and the proof sheet.
 
 ## The packed format
 A `.pkf` file is for a small device, which can search and draw it in place. Its fixed-size numbers
