@@ -69,3 +69,54 @@ Each of these was tried. The first three are known gaps, but can show a reader t
   folder in an output's place, a full standard output, and lists that are empty, UTF-16 or CR only.
 - 65,000 glyphs with repeated codes, and 100,000 lines of words, took 2 s. Only absurd options are
   costly: on the example, `--weight 4000` takes 44 s, and `--zoom 100` writes 158 MB.
+
+## 2027-01-08, at 9ff67c0
+A second look, at what the review above left out. No new bug was found. The code hasn't changed, so
+the bug above is still open.
+
+### For the owner to decide
+Each of these was seen, and none clearly breaks a rule. The first two use this font, whose glyphs are
+from DejaVu Sans Oblique at 8 pixels and DejaVu Sans Condensed at 14. Each `|` is a line break.
+
+    STARTFONT 2.1|FONT t|SIZE 8 72 72|FONTBOUNDINGBOX 11 15 -4 -3|CHARS 4
+    STARTCHAR i|ENCODING 105|DWIDTH 2 0|BBX 3 7 0 0|BITMAP|20|00|00|40|40|80|80|ENDCHAR
+    STARTCHAR u|ENCODING 117|DWIDTH 8 0|BBX 6 8 1 0|BITMAP|84|84|84|84|84|84|CC|74|ENDCHAR
+    STARTCHAR acute|ENCODING 769|DWIDTH 0 0|BBX 2 3 -4 8|BITMAP|40|40|80|ENDCHAR
+    STARTCHAR macron|ENCODING 772|DWIDTH 0 0|BBX 2 1 -3 6|BITMAP|C0|ENDCHAR
+    ENDFONT
+
+1. **Bold can join a combining macron to the dot of its i, and list nothing.** An i and U+0304 are
+   apart in the regular face, but in bold and slanted the macron and dot make one stroke. Each face
+   says `0 unchanged`. `--words` does report the word. NOTES.md warns that a mark may come to touch
+   its letter, but only in a rule about slanting. Should the macron be listed, or bold be named too?
+2. **Any other combining accent can join its letter, and the word is still fine.** A u and U+0301 are
+   two pieces in the regular face, and one in bold and slanted. Even with `--words`, nothing is said
+   and the exit code is 0. DejaVu Sans at 14 pixels does the same to U and U+0308. If rule 1 in
+   NOTES.md ("Every letter has as many separate pieces") covers such a letter, this is a bug.
+3. **A combining macron of one pixel counts as clear.** DejaVu Serif at 10 pixels has one, so an a and
+   U+0304 are drawn as ȧ, and are fine in every face. A macron that's part of its letter's glyph has
+   to be a bar of at least two pixels. Should a combining one too?
+4. **A blank glyph counts as a letter that the font has.** Add an é with an advance and no ink to the
+   example, and `café` is fine and is drawn as caf. `--borrow` borrows nothing for it.
+5. **A glyph with `ENCODING -1 97` displaces a later one with `ENCODING 97`.** It's packed as the a,
+   the real a is left out, and the word `a` is fine. That's two rules of NOTES.md meeting. Should a
+   standard code win?
+6. **A long reported word can make the proof sheet huge.** On the example, 100,000 words with CR
+   alone between them give a `proof.png` of 349 MB. In a font of 40,000 glyphs, one line of 100 words
+   joined by no-break spaces takes it from 110 MB to over 1 GB, and uses 2.3 GB of memory. Each takes
+   under 3 s. Should such a word be cut short?
+7. **Whatever follows ENDFONT is ignored.** Two fonts in one file give only the first, with no warning.
+
+### What was tried
+- Seven DejaVu faces, among them light, condensed and italic ones, at 11 sizes from 8 to 32 pixels.
+  Fifteen combining marks were set on each vowel and on n and N, and tested for touching a pixel at a
+  time. Glyphs were also compared with each other: a few come out alike when slanted, such as Ũ and Ű
+  in DejaVu Sans at 13 pixels, but none of the ten long vowels did.
+- 1,480 pairs of a long vowel, in either spelling, and a Māori letter, in 13 fonts, at four settings
+  from weight 1 to 4 and slant 3 to 9. Unchanged glyphs aside, `--words` reported no pair in a styled
+  face that was fine in the regular one.
+- Each styled font fed back in, eight runs into one folder at once, and properties that look like
+  keywords. One whose name begins with COMMENT is moved among the comments, which seems harmless.
+- Folder names with line breaks, quotes, invisible characters and bytes that aren't UTF-8, odd
+  spellings of options, and a word with 300,000 characters of no width. The proof sheet was looked at
+  with `--weight 2` and reported words.
