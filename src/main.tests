@@ -114,6 +114,31 @@ test "mistakes are reported, and nothing is saved" with scenarios {
   })
 }
 
+// Expects a run to exit with 2 and a message, and to save nothing in "out".
+fn expect_refused(command: Str, message: Str) {
+  expect run_command(command) == CommandResult { exit_code: 2, stderr: "macrons: {message}\n" }
+  expect output_names.words().all(name => read_file_bytes("out/{name}") is none)
+}
+
+test "an option that's given twice is refused" with scenarios {
+  (options, name) = each(
+    ("--words heads.txt --words more.txt", "--words"),
+    ("--words=heads.txt --zoom 1 --words heads.txt", "--words"),
+    ("--words heads.txt --width 30 --width 40", "--width"),
+    ("--words heads.txt --borrow --borrow", "--borrow"),
+    ("-w 1 --weight 2", "--weight"),
+    ("-s3 --slant 3", "--slant"),
+    ("--text kia --text ora", "--text"),
+    ("--zoom 1 --zoom 2", "--zoom"),
+  )
+
+  with_tool(() => {
+    write_file("heads.txt", "bold\tkākā\n")
+    write_file("more.txt", "bold\tpuku\n")
+    expect_refused("kupu.bdf out {options}", "{name} was given twice (see --help)")
+  })
+}
+
 test "two runs at once leave whole files" with scenarios {
   with_tool(() => check_concurrent("kupu.bdf out", "kupu.bdf out"))
 }
