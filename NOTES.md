@@ -20,6 +20,7 @@
 10. A character that my font has is always drawn from its own glyph.
 11. I'm told of every glyph that's borrowed.
 12. Without `--borrow`, nothing is borrowed, and nothing is said about borrowing.
+13. No word list that I name is silently ignored.
 
 ## Other rules
 - The regular font is read as BDF, and its codes as Unicode. In another encoding a clear macron is

@@ -29,6 +29,8 @@ A glyph that can't be styled safely is left unchanged, framed on the proof sheet
 | `--width N` | how many pixels wide one of those words may be, at least 1 | any width |
 | `--borrow` | whether those words may borrow a plain letter or a straight quote | they may not |
 
+An option that's given twice is refused, so put all of your words in one list.
+
 It exits with 0 even if glyphs were listed, with 1 for a damaged font or word list, with 2 for a
 wrong option or a file that can't be read or saved, and with 3 if a word was reported. A font of
 65,536 glyphs takes a few seconds. The proof sheet isn't compressed, so for a font that large use

@@ -243,11 +243,24 @@ fn complain(exit_code: u8, message: Str) -> u8 {
   io.report(exit_code, "macrons: {system.unquoted_line(message)}")
 }
 
+fn read_options() -> Options {
+  options = cli.read<Options>("macrons", reject_repeats: true)
+
+  // That only refuses the options that take a value. Whatever follows -- is an operand.
+  args = Env.args()
+  options_end = args.find_where(arg => arg == "--") else args.size
+  if args[..options_end].count(arg => arg == "--borrow") > 1 {
+    fail cli.invalid("macrons", "--borrow was given twice")
+  }
+
+  options
+}
+
 fn main() -> u8 {
   claim if result == 0 { run returned true or cli.report called }  // which also answers --help
   claim if result == 3 { run returned false or cli.report called }
 
-  options = cli.read<Options>("macrons") catch e { return cli.report(e) }
+  options = read_options() catch e { return cli.report(e) }
   list_path = options.words?.path()
   are_words_fine = run(options.font.path(), list_path, options.folder.path(), options) catch e {
     return match e {
