@@ -452,6 +452,57 @@ test "--borrow needs a word list" with scenarios {
   })
 }
 
+test "a word is reported if a letter draws nothing, and that letter doesn't borrow" with scenarios {
+  font = with_glyph(example_with(" acef"), 'é', Drawing.blank(6))
+  expect_printed(font, "café cafe\n", "--borrow", 3, """
+    borrowed: 0
+    bold: 6 styled, 0 unchanged
+    slanted: 6 styled, 0 unchanged
+    underlined: 6 styled, 0 unchanged
+    regular words: 1 fine, 1 reported, 6 glyphs packed
+      line 1, café: U+00E9 is blank
+    bold words: 1 fine, 1 reported, 6 glyphs packed
+      line 1, café: U+00E9 is blank
+    slanted words: 1 fine, 1 reported, 6 glyphs packed
+      line 1, café: U+00E9 is blank
+    underlined words: 1 fine, 1 reported, 6 glyphs packed
+      line 1, café: U+00E9 is blank
+    """)
+}
+
+test "a blank character is a word's first problem, unless it lacks a glyph" with scenarios {
+  var font = example_with(" aek")
+  for (character, advance) in [(',', 3), ('\u{a0}', 3), ('ā', 6), ('\u{200d}', 0)] {
+    font = with_glyph(font, character, Drawing.blank(advance))
+  }
+
+  expect_printed(font, "bold\tka\u{a0}ke ka\u{200d}ke\nbold\tka, kā,\nbold\tkā,t\n", "", 3, """
+    bold: 7 styled, 1 unchanged
+      U+0101 ā: the regular glyph has no macron above it with a blank row between
+    slanted: 7 styled, 1 unchanged
+      U+0101 ā: the regular glyph has no macron above it with a blank row between
+    underlined: 7 styled, 1 unchanged
+      U+0101 ā: the regular glyph has no macron above it with a blank row between
+    bold words: 2 fine, 3 reported, 8 glyphs packed
+      line 2, ka,: U+002C is blank
+      line 2, kā,: U+0101 is blank; U+0101 is unchanged; a macron isn't clear
+      line 3, kā,t: no glyph for U+0074
+    """)
+}
+
+test "a letter that borrows a blank glyph is blank too" with scenarios {
+  font = with_glyph(example_with(" acf"), 'e', Drawing.blank(6))
+  expect_printed(font, "underlined\tcafé\n", "--borrow", 3, """
+    borrowed: 1
+      U+00E9 from U+0065
+    bold: 6 styled, 0 unchanged
+    slanted: 6 styled, 0 unchanged
+    underlined: 6 styled, 0 unchanged
+    underlined words: 0 fine, 1 reported, 5 glyphs packed
+      line 1, café: U+00E9 is blank
+    """)
+}
+
 // In rising order of code. With so few, a font repeats some and lacks others.
 table Sample       | character: Char | lender: Char? {
   apostrophe       | '\''            | none
