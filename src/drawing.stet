@@ -65,6 +65,10 @@ pub spec fn Drawing.is_ink(self, x: Int, level: Int) -> Bool {
   @pixels.is_ink(x - @left, @bottom + @pixels.height - 1 - level)
 }
 
+pub spec fn Drawing.has_any_ink(self) -> Bool {
+  any x: Int { @column_has_ink(x, @bottom, @top()) }
+}
+
 pub spec fn Drawing.column_has_ink(self, x: Int, bottom: Int, top: Int) -> Bool {
   any level in bottom..top { @is_ink(x, level) }
 }

@@ -1,4 +1,5 @@
 // Finds what's wrong with each of a face's words.
+import unicode
 import ./clearance { are_macrons_clear, has_every_macron_clear }
 import ./font { Font }
 import ./safety { Reason }
@@ -80,13 +81,15 @@ spec fn is_check_of(
     }
 }
 
-// A word has all its glyphs and none that's unchanged, has every macron clear, and fits the width.
+// A word has all its glyphs and none that's blank or unchanged, has every macron clear, and fits
+// the width.
 spec fn is_fine(alphabet: Alphabet, characters: [Char], limit: Width?) -> Bool {
   opaque
 
   word = set_word(alphabet, characters) catch _ { return false }
   extent = extent_of(word)
   is_set_from(word, alphabet, characters)
+    and word.all(placed => not needs_ink(placed.character) or placed.letter.regular.has_any_ink())
     and word.all(placed => not placed.letter.is_unchanged)
     and has_every_macron_clear(word)
     and lies_within(word, extent.start, extent.end)
@@ -127,3 +130,6 @@ fn problems_of(alphabet: Alphabet, characters: [Char], limit: Width?) -> List<Pr
   if limit is some(most) and width > most { problems.push(:too_wide(width)) }
   problems
 }
+
+// Whether Unicode classes a character as a letter, mark, number, punctuation or symbol.
+fn needs_ink(character: Char) -> Bool { character != ' ' and unicode.is_printable(character) }

@@ -31,6 +31,13 @@ test "the first character that's listed for the face is named" {
   expect problems_in(font, :underlined, "a\u{323}b") == [:unchanged('\u{323}')]
 }
 
+test "just the letters, marks, numbers, punctuation and symbols need ink" {
+  for code in 0..0x110000 {
+    character = Char.of(u32(code)) else continue
+    expect needs_ink(character) == "LMNPS".has(unicode.category(character).label[0])
+  }
+}
+
 test "only the first glyph of a code counts" {
   font = font_of([('a', letter("#")), ('b', backward), ('a', backward), ('b', letter("#"))])
   expect problems_in(font, :bold, "ab") == [:unchanged('b')]
