@@ -16,7 +16,8 @@
 7. My regular font and my word list are never written over.
 8. Every word that I gave draws pixel for pixel the same from its cut-down font as from the whole
    one, with the same ascent and descent.
-9. A word that's called fine has all its glyphs, has every macron clear, and fits the width.
+9. A word that's called fine has all its glyphs and no blank character, has every macron clear, and
+   fits the width.
 10. A character that my font has is always drawn from its own glyph.
 11. I'm told of every glyph that's borrowed.
 12. Without `--borrow`, nothing is borrowed, and nothing is said about borrowing.
@@ -87,6 +88,7 @@
 ## Other rules for borrowing
 - The angstrom sign borrows A, but the kelvin sign, ø and ǽ borrow nothing. A line under a letter, as
   in ḇ, isn't a macron, so that letter borrows.
+- A letter that borrows a glyph with no ink is blank, and is reported under its own code.
 - A face that has no words packs all of the copies, along with the rest of its glyphs.
 - The proof sheet's `--text` borrows nothing itself, but is drawn with what my words borrowed.
 - The borrowed glyphs are listed once everything is saved, so a run that can't save lists none.

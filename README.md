@@ -51,6 +51,7 @@ are reported after the unchanged glyphs, each at the first line that gives it to
 | Problem | What it means |
 |-|-|
 | `no glyph for U+014D` | That's the first character that the font lacks. Nothing more is checked. |
+| `U+00E9 is blank` | That's the first letter, mark, number, punctuation mark or symbol whose regular glyph has no ink. The font still has that glyph, so it's styled and packed, and doesn't borrow. |
 | `U+0101 is unchanged` | That's the first character whose glyph is listed for this face. |
 | `a macron isn't clear` | It isn't above its own vowel with a blank row between, or it touches another character's ink. A U+0304 has to follow a, e, i, o, u or one of their capitals. |
 | `26 pixels wide` | The ink and the first and last pen span more than `--width`. |
@@ -102,6 +103,8 @@ Styling:
 Words:
 - Each word of a face is either reported or fine. A fine word has a glyph for each character, none of
   them unchanged, and fits the width.
+- Each letter, mark, number, punctuation mark and symbol of a fine word has ink in the regular font.
+  Which characters those are is only tested, on all of Unicode.
 - In a fine word, a macron was found on each letter that needs one, and each U+0304 follows a vowel.
   Each stands over its vowel as above, and touches no other character, even at a corner.
 - A cut-down font has the whole one's ascent and descent, and the same pixels and advance for the

@@ -66,7 +66,7 @@ pub spec fn Drawing.is_ink(self, x: Int, level: Int) -> Bool {
 }
 
 pub spec fn Drawing.has_any_ink(self) -> Bool {
-  any x: Int { @column_has_ink(x, @bottom, @top()) }
+  any x in 0..@pixels.width { @pixels.column_has_ink(x, 0, @pixels.height) }
 }
 
 pub spec fn Drawing.column_has_ink(self, x: Int, bottom: Int, top: Int) -> Bool {

@@ -3,16 +3,17 @@
 import random
 import ./drawing { Drawing }
 import ./font { Font }
-import ./pictures { font_of, has_ink, long_vowel, plotted }
+import ./pictures { font_of, has_ink, long_vowel, picture_text, plotted }
 import ./safety { Reason }
 import ./word_check { Problem }
 
 // A vowel stands on the baseline. A macron is one row, as is a combining one.
 pub data Drawn { font: Font, vowel_height: Int, macron_level: Int, combining_level: Int }
 
-// The font lacks z. Its ō has no macron, and its x and y can reach anywhere.
+// The font lacks z. Its ō has no macron, and its x and y can reach anywhere, or have no ink. Its
+// no-break space has none.
 const spellings = ["a", "i", "x", "y", "ā", "a\u{304}", "i\u{304}"]
-const rare_spellings = ["z", "ō", "\u{304}", "x\u{304}"]
+const rare_spellings = ["z", "ō", "\u{304}", "x\u{304}", "\u{a0}"]
 
 pub fn random_font(seed: u32) -> Drawn {
   var rng = random.new(seed)
@@ -32,6 +33,7 @@ pub fn random_font(seed: u32) -> Drawn {
     ('\u{304}', combining),
     ('x', scattered(edit rng)),
     ('y', scattered(edit rng)),
+    ('\u{a0}', Drawing.blank(2)),
   ])
 
   Drawn {
@@ -51,7 +53,7 @@ pub fn random_word(edit rng: random.Rng) -> Text {
   var word = ""
   for _ in 0..=rng.below(6) {
     word.add(
-      if rng.below(12) == 0 { rare_spellings[rng.below(4)] } else { spellings[rng.below(7)] }
+      if rng.below(12) == 0 { rare_spellings[rng.below(5)] } else { spellings[rng.below(7)] }
     )
   }
 
@@ -82,6 +84,10 @@ pub fn plain_problems(
     pen += drawing.advance
   }
 
+  if characters.first_where(character => is_blank(drawn.font, character)) is some(character) {
+    problems.insert(0, :blank(character))
+  }
+
   if List.filled_by(characters.size, at => at).any(at => is_unclear(drawn, characters, ink, at)) {
     problems.push(:unclear_macron)
   }
@@ -90,6 +96,11 @@ pub fn plain_problems(
   width = edges[edges.size - 1] - edges[0]
   if width > limit { problems.push(:too_wide(width)) }
   problems
+}
+
+fn is_blank(regular: Font, character: Char) -> Bool {
+  glyph = regular.glyphs[regular.find(character) else panic("it has a glyph")]
+  character != '\u{a0}' and not picture_text(glyph.drawing.pixels).has('#')
 }
 
 fn is_unclear(drawn: Drawn, characters: [Char], ink: [Pixel], at: Int) -> Bool {

@@ -72,6 +72,7 @@ fn word_line(reported: Reported) -> Text {
 fn describe_problem(problem: Problem) -> Text {
   match problem {
     :no_glyph(character) => "no glyph for {code_name(code_of(character))}"
+    :blank(character) => "{code_name(code_of(character))} is blank"
     :unchanged(character) => "{code_name(code_of(character))} is unchanged"
     :unclear_macron => "a macron isn't clear"
     :too_wide(width) => "{width} pixels wide"

@@ -5,12 +5,12 @@ import ./font { Font }
 import ./safety { Reason }
 import ./style { Derived }
 import ./subset { cut_down }
-import ./typeset { Alphabet, alphabet_of, extent_of, is_set_from, lies_within, set_word }
+import ./typeset { Alphabet, Placed, alphabet_of, extent_of, is_set_from, lies_within, set_word }
 import ./word_list { Face, Word, WordList, face_of }
 
 pub type Width = Int where it >= 1
 
-pub type Problem = no_glyph(Char) | unchanged(Char) | unclear_macron | too_wide(Int)
+pub type Problem = no_glyph(Char) | blank(Char) | unchanged(Char) | unclear_macron | too_wide(Int)
 
 pub data Reported { word: Word, problems: List<Problem> }
 
@@ -121,6 +121,7 @@ fn problems_of(alphabet: Alphabet, characters: [Char], limit: Width?) -> List<Pr
 
   word = set_word(alphabet, characters) catch missing { return [:no_glyph(missing.character)] }
   var problems = List<Problem>()
+  if word.first_where(is_blank) is some(placed) { problems.push(:blank(placed.character)) }
   if word.first_where(placed => placed.letter.is_unchanged) is some(placed) {
     problems.push(:unchanged(placed.character))
   }
@@ -129,6 +130,14 @@ fn problems_of(alphabet: Alphabet, characters: [Char], limit: Width?) -> List<Pr
   width = extent_of(word).size()
   if limit is some(most) and width > most { problems.push(:too_wide(width)) }
   problems
+}
+
+// This goes by the regular glyph, since an underline gives ink to any glyph that has an advance.
+fn is_blank(placed: Placed) -> Bool {
+  claim result == (needs_ink(placed.character) and not placed.letter.regular.has_any_ink())
+
+  pixels = placed.letter.regular.pixels
+  pixels.ink_columns(0, pixels.height) is none and needs_ink(placed.character)
 }
 
 // Whether Unicode classes a character as a letter, mark, number, punctuation or symbol.
