@@ -503,6 +503,36 @@ test "a letter that borrows a blank glyph is blank too" with scenarios {
     """)
 }
 
+test "a combining macron of one pixel isn't clear in any face" with scenarios {
+  font = with_glyph(example_with(" akā"), '\u{304}', Drawing(0, -4, 7, picture("#")))
+  expect_printed(font, "ka\u{304}ka\u{304} kākā\n", "", 3, """
+    bold: 5 styled, 0 unchanged
+    slanted: 5 styled, 0 unchanged
+    underlined: 5 styled, 0 unchanged
+    regular words: 1 fine, 1 reported, 5 glyphs packed
+      line 1, ka\u{304}ka\u{304}: a macron isn't clear
+    bold words: 1 fine, 1 reported, 5 glyphs packed
+      line 1, ka\u{304}ka\u{304}: a macron isn't clear
+    slanted words: 1 fine, 1 reported, 5 glyphs packed
+      line 1, ka\u{304}ka\u{304}: a macron isn't clear
+    underlined words: 1 fine, 1 reported, 5 glyphs packed
+      line 1, ka\u{304}ka\u{304}: a macron isn't clear
+    """)
+}
+
+test "a combining macron of two pixels is clear in every face" with scenarios {
+  font = with_glyph(example_with(" ak"), '\u{304}', Drawing(0, -4, 7, picture("##")))
+  expect_printed(font, "ka\u{304}ka\u{304}\n", "", 0, """
+    bold: 4 styled, 0 unchanged
+    slanted: 4 styled, 0 unchanged
+    underlined: 4 styled, 0 unchanged
+    regular words: 1 fine, 0 reported, 4 glyphs packed
+    bold words: 1 fine, 0 reported, 4 glyphs packed
+    slanted words: 1 fine, 0 reported, 4 glyphs packed
+    underlined words: 1 fine, 0 reported, 4 glyphs packed
+    """)
+}
+
 // In rising order of code. With so few, a font repeats some and lacks others.
 table Sample       | character: Char | lender: Char? {
   apostrophe       | '\''            | none
