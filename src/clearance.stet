@@ -1,7 +1,7 @@
 // Says whether the macrons in a word are clear: each above its own vowel, and touching nothing.
 import ./bitmap { Span }
 import ./combining { is_clear_above, levels_over, vowel_letters }
-import ./macron { Levels, combining_macron, stands_over }
+import ./macron { Levels, combining_macron, mark_has_bar, stands_over }
 import ./typeset { Placed }
 
 pub fn are_macrons_clear(word: [Placed]) -> Bool {
@@ -21,6 +21,7 @@ pub spec fn has_every_macron_clear(word: [Placed]) -> Bool {
   every at, placed in word {
     if placed.character == combining_macron {
       at > 0
+        and mark_has_bar(placed.letter.regular)
         and vowel_letters.has(word[at - 1].character)
         and levels_over(word[at - 1].letter.regular, placed.letter.regular) is some(levels)
         and stands_over(

@@ -1,6 +1,6 @@
 import ./drawing { Drawing }
 import ./font { Font }
-import ./pictures { font_of, letter, picture }
+import ./pictures { font_of, letter, numbered, picture, picture_text }
 import ./style { Settings, Style, derive }
 import ./typeset { alphabet_of, set_word }
 
@@ -71,6 +71,19 @@ test "a combining macron may stand above the dot of an i, with a blank row betwe
 
 test "a combining macron with no ink isn't clear" {
   expect not is_clear_in(font_of([('a', vowel), ('\u{304}', Drawing.blank(0))]), "a\u{304}")
+}
+
+// The vowel is so wide that each of these marks is above it, in every face.
+test "a combining mark is a clear macron just if it has a bar" {
+  mark = Drawing(0, -9, 3, numbered(each(0..1 << 10), 5, 2))
+  has_bar = picture_text(mark.pixels).words().any(row => {
+    stroke = row.trim_chars(".")
+    not stroke.has('.') and stroke.size >= 2 and 2 * stroke.size >= row.size
+  })
+
+  font = font_of([('a', letter("############ ############")), ('\u{304}', mark)])
+  expect is_clear_in(font, "a\u{304}") == has_bar
+  for style in Style.all { expect is_clear_in(font, "a\u{304}", style) == has_bar }
 }
 
 test "the underline of a combining macron that has an advance isn't part of the macron" {

@@ -92,6 +92,12 @@ pub fn has_clear_macron(drawing: Drawing) -> Bool {
   has_bar(drawing, Band { columns, bottom: levels.bottom, top: levels.top })
 }
 
+// A combining macron is all of its glyph, so the bar has to be half as wide as that.
+pub fn mark_has_bar(drawing: Drawing) -> Bool {
+  columns = Span { start: drawing.left, end: drawing.right() }
+  has_bar(drawing, Band { columns, bottom: drawing.bottom, top: drawing.top() })
+}
+
 // Whether the regular glyph's macron, if it has one, is still over its vowel with a blank row under
 // it. A style may tilt a macron until it's no longer flat, so this doesn't ask for its shape.
 pub fn keeps_macron(regular: Drawing, styled: Drawing) -> Bool {

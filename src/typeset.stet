@@ -87,7 +87,9 @@ spec fn is_letter_for(
     and letter.is_unchanged == (refusal is not none)
     and letter.needs_macron == needs_macron(code)
     and if letter.macron_levels is some(levels) {
-      find_macron(regular)?.levels == levels and stands_over(drawing, 0, drawing, levels)
+      has_clear_macron(regular)
+        and find_macron(regular)?.levels == levels
+        and stands_over(drawing, 0, drawing, levels)
     }
 }
 
