@@ -16,8 +16,8 @@
 7. My regular font and my word list are never written over.
 8. Every word that I gave draws pixel for pixel the same from its cut-down font as from the whole
    one, with the same ascent and descent.
-9. A word that's called fine has all its glyphs and no blank character, has every macron clear, and
-   fits the width.
+9. A word that's called fine has all its glyphs and no blank character, and fits the width. Each of
+   its macrons has a bar, and is clear.
 10. A character that my font has is always drawn from its own glyph.
 11. I'm told of every glyph that's borrowed.
 12. Without `--borrow`, nothing is borrowed, and nothing is said about borrowing.
@@ -78,6 +78,8 @@
   of ä isn't checked in words.
 - A letter's macron is the mark that was found in the regular glyph. A combining macron is all of its
   glyph but any underline, and its vowel is the character just before: a, e, i, o, u or a capital one.
+- A combining macron is only clear if its regular glyph has a bar. One that has none is still styled,
+  and isn't listed for that.
 - A clear macron is above its vowel with a blank row between, and touches no ink of any other
   character in the word, even at a corner. That includes the dot of an i under a combining macron.
 - A word's width spans the starting pen, the final pen and all of the ink, with any underline.

@@ -53,7 +53,7 @@ are reported after the unchanged glyphs, each at the first line that gives it to
 | `no glyph for U+014D` | That's the first character that the font lacks. Nothing more is checked. |
 | `U+00E9 is blank` | That's the first letter, mark, number, punctuation mark or symbol whose regular glyph has no ink. The font still has that glyph, so it's styled and packed, and doesn't borrow. |
 | `U+0101 is unchanged` | That's the first character whose glyph is listed for this face. |
-| `a macron isn't clear` | It isn't above its own vowel with a blank row between, or it touches another character's ink. A U+0304 has to follow a, e, i, o, u or one of their capitals. |
+| `a macron isn't clear` | It has no bar, isn't above its own vowel with a blank row between, or touches another character's ink. A U+0304 has to follow a, e, i, o, u or one of their capitals. |
 | `26 pixels wide` | The ink and the first and last pen span more than `--width`. |
 
 Everything is saved even if words are reported, and the proof sheet then ends with each face's first
@@ -106,7 +106,8 @@ Words:
 - Each letter, mark, number, punctuation mark and symbol of a fine word has ink in the regular font.
   Which characters those are is only tested, on all of Unicode.
 - In a fine word, a macron was found on each letter that needs one, and each U+0304 follows a vowel.
-  Each stands over its vowel as above, and touches no other character, even at a corner.
+  Each stands over its vowel as above, and touches no other character, even at a corner. A bar was
+  found in each one's regular glyph.
 - A cut-down font has the whole one's ascent and descent, and the same pixels and advance for the
   space and each character of its words. It has no other character.
 
@@ -127,7 +128,8 @@ Saving and reporting:
 **Only tested.**
 - Counting pieces, holes and strokes, and finding openings, which the checks rely on. They're tried
   on examples, and all but the strokes are compared with versions that go a pixel at a time.
-- Which mark is the macron, which letters need one, and which vowels a combining one was clear above.
+- Which mark is the macron, whether it has a bar, which letters need one, and which vowels a
+  combining one was clear above.
 - That bold glyphs get thicker and slanted ones lean, by the amounts that you asked for.
 - That the styles pass the checks, and don't just leave glyphs unchanged. Bold and slant keep the
   shape of every 4 by 3 picture and of random ones up to 135 pixels wide, and every style keeps the

@@ -1,7 +1,7 @@
 // Says whether the macrons in a word are clear: each above its own vowel, and touching nothing.
 import ./bitmap { Span }
 import ./combining { is_clear_above, levels_over, vowel_letters }
-import ./macron { Levels, combining_macron, mark_has_bar, stands_over }
+import ./macron { Levels, combining_macron, stands_over }
 import ./typeset { Placed }
 
 pub fn are_macrons_clear(word: [Placed]) -> Bool {
@@ -21,7 +21,7 @@ pub spec fn has_every_macron_clear(word: [Placed]) -> Bool {
   every at, placed in word {
     if placed.character == combining_macron {
       at > 0
-        and mark_has_bar(placed.letter.regular)
+        and placed.letter.is_combining_bar
         and vowel_letters.has(word[at - 1].character)
         and levels_over(word[at - 1].letter.regular, placed.letter.regular) is some(levels)
         and stands_over(
@@ -58,12 +58,12 @@ spec fn is_blank_around(placed: Placed, x: Int, level: Int) -> Bool {
   }
 }
 
-// Where a character's macron is, if that's above its vowel with a blank row between.
+// Where a character's macron is, if it has a bar and is above its vowel with a blank row between.
 fn levels_above_vowel(word: [Placed], at: Int) -> Levels? {
   mark = word[at].letter
   if word[at].character != combining_macron { return mark.macron_levels }
   vowel = try word.get(at - 1)
-  if not vowel_letters.has(vowel.character) { return none }
+  if not vowel_letters.has(vowel.character) or not mark.is_combining_bar { return none }
   levels = try levels_over(vowel.letter.regular, mark.regular)
   if is_clear_above(vowel.letter.drawing, mark.drawing, levels) { levels } else { none }
 }

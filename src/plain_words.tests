@@ -7,8 +7,14 @@ import ./pictures { font_of, has_ink, long_vowel, picture_text, plotted }
 import ./safety { Reason }
 import ./word_check { Problem }
 
-// A vowel stands on the baseline. A macron is one row, as is a combining one.
-pub data Drawn { font: Font, vowel_height: Int, macron_level: Int, combining_level: Int }
+// A vowel stands on the baseline. A macron is one row, as is a combining one, which may be a dot.
+pub data Drawn {
+  font: Font,
+  vowel_height: Int,
+  macron_level: Int,
+  combining_level: Int,
+  is_combining_a_dot: Bool,
+}
 
 // The font lacks z. Its ō has no macron, and its x and y can reach anywhere, or have no ink. Its
 // no-break space has none.
@@ -21,7 +27,7 @@ pub fn random_font(seed: u32) -> Drawn {
   body = plotted(width, height, (x, _) => x == 0 or rng.below(2) == 0)
   vowel = Drawing(width + rng.below(3), 0, 0, body)
   dot = Drawing(0, rng.below(5) - 2, height + 1, plotted(1, 1, (_, _) => true))
-  bar = plotted(2 + rng.below(2), 1, (_, _) => true)
+  bar = plotted(1 + rng.below(3), 1, (_, _) => true)
   combining =
     Drawing(rng.below(5) / 4, rng.below(4) - 2 - vowel.advance, height + rng.below(5), bar)
   long = long_vowel(seed)
@@ -41,6 +47,7 @@ pub fn random_font(seed: u32) -> Drawn {
     vowel_height: height,
     macron_level: long.macron_level,
     combining_level: combining.bottom,
+    is_combining_a_dot: bar.width == 1,
   }
 }
 
@@ -107,6 +114,7 @@ fn is_unclear(drawn: Drawn, characters: [Char], ink: [Pixel], at: Int) -> Bool {
   level = match characters[at] {
     'ō' => return true
     'ā' => drawn.macron_level
+    '\u{304}' if drawn.is_combining_a_dot => return true
     '\u{304}' => drawn.combining_level
     else => return false
   }

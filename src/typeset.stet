@@ -2,7 +2,10 @@
 import ./bitmap { Span }
 import ./drawing { Drawing }
 import ./font { Font, code_of }
-import ./macron { Levels, find_macron, has_clear_macron, keeps_macron, needs_macron, stands_over }
+import ./macron {
+  Levels, combining_macron, find_macron, has_clear_macron, keeps_macron, mark_has_bar, needs_macron,
+  stands_over,
+}
 import ./safety { Reason }
 
 // A face's glyph, with what the check of a word has to know about it.
@@ -12,6 +15,7 @@ pub data Letter {
   is_unchanged: Bool,
   needs_macron: Bool,
   macron_levels: Levels?,  // if it needs a macron, and has one above it with a blank row between
+  is_combining_bar: Bool,  // whether it's a combining macron whose regular glyph has a bar
 }
 
 // A face's letters by their codes.
@@ -72,6 +76,7 @@ fn letter_for(code: u32, regular: Drawing, drawing: Drawing, refusal: Reason?) -
     is_unchanged: refusal is not none,
     needs_macron: is_long,
     macron_levels: if is_clear { find_macron(regular)?.levels } else { none },
+    is_combining_bar: code == code_of(combining_macron) and mark_has_bar(regular),
   }
 }
 
@@ -86,6 +91,7 @@ spec fn is_letter_for(
     and letter.regular == regular
     and letter.is_unchanged == (refusal is not none)
     and letter.needs_macron == needs_macron(code)
+    and (not letter.is_combining_bar or mark_has_bar(regular))
     and if letter.macron_levels is some(levels) {
       has_clear_macron(regular)
         and find_macron(regular)?.levels == levels
