@@ -54,6 +54,23 @@ test "a vowel whose macron touches it is listed" with scenarios {
   })
 }
 
+test "both underlined files leave a blank row above a listed letter's macron" with scenarios {
+  touching = letter(".###. ..#.. .#.#. .#.#. ##### #...# #...#")
+  with_tool(() => {
+    regular = Font { ..font_of([('Ā', touching)]), ascent: 6, descent: 2 }
+    write_file("font.bdf", bdf_writer.write_font(regular))
+    listings = Style.all.map(style => """
+      {style.name}: 0 styled, 1 unchanged
+        U+0100 Ā: the regular glyph has no macron above it with a blank row between
+
+      """)
+
+    expect run_command("font.bdf out") == CommandResult { stdout: listings.join("") }
+    expect read_font(saved("out/underlined.bdf")).descent == 4
+    expect saved("out/underlined.pkf").le16(6) == 4
+  })
+}
+
 // With so few codes, they repeat. A glyph of noise seldom has the macron that ā needs.
 const few_codes: List<u32?> = [none, 0x61, 0x101, 0x304]
 
