@@ -22,6 +22,8 @@
 11. I'm told of every glyph that's borrowed.
 12. Without `--borrow`, nothing is borrowed, and nothing is said about borrowing.
 13. No word list that I name is silently ignored.
+14. In the underlined font, a blank row lies between the underline and the next line's macrons, even
+    those of listed letters.
 
 ## Other rules
 - The regular font is read as BDF, and its codes as Unicode. In another encoding a clear macron is
@@ -48,7 +50,9 @@
   the edge of its glyph moves in, and the glyph widens.
 - A glyph is listed if its underline would run through the blank row under its macron.
 - The underlined font's descent grows if it must, to leave a blank row under the line. That's above
-  the next line's macrons too, where they stand above the ascent. Other tall marks may touch it.
+  the next line's macrons too, where they stand above the ascent, and above all the ink of a letter
+  that's listed for having no clear macron. Other tall marks may touch it.
+- The descent stops at 32,767, the most that BDF holds. Only a negative ascent can call for more.
 - A glyph that's left unchanged has no underline and no added room. So a slanted letter may lean into
   it, and a neighbor's underline may touch its tail.
 - A mark with no advance keeps none, and has no underline. If it lies on the line, it's listed.

@@ -138,7 +138,7 @@ Saving and reporting:
   were styled. That includes glyphs with no blank column between them, and ink that overhangs.
   It leaves out a combining macron, which can touch the letter before its vowel when it's slanted.
 - That the underline is drawn everywhere but in its break, and stays clear of the macrons in the next
-  line of text. It can run into one that already touches its own letter, as REVIEWS.md shows.
+  line of text. It stays clear of all of a letter there that's listed for having no clear macron.
 - That a word is only reported for the problems that it has, and that a macron's middle is within a
   pixel of its vowel. Random words in random fonts are compared with a check that goes a pixel at a
   time, and a script reads the saved packed fonts to compare their glyphs and measure words.

@@ -69,11 +69,17 @@ fn underlined_descent(regular: Font, weight: Weight) -> Metric {
   max(regular.descent, min(needed, i16.max_value()))
 }
 
-// A font of 8-bit codes may have a macron at any of them.
+// A font of 8-bit codes may have a macron at any of them. One that isn't clear could be anywhere in
+// its letter's ink.
 fn macron_top(glyph: Glyph) -> Int? {
   if glyph.is_for(combining_macron) { return glyph.drawing.top() }
+  if lacks_clear_macron(glyph) and not glyph.drawing.is_blank() { return glyph.drawing.top() }
   code = try glyph.code
   if code <= 0xff or needs_macron(code) { find_macron(glyph.drawing)?.levels.top } else { none }
+}
+
+fn lacks_clear_macron(glyph: Glyph) -> Bool {
+  glyph.code is some(code) and needs_macron(code) and not has_clear_macron(glyph.drawing)
 }
 
 // All that's promised of a styled font's glyphs.
@@ -193,10 +199,7 @@ fn style_safely(glyph: Glyph, style: Style, settings: Settings, vowels: [Vowel])
   }
 
   regular = glyph.drawing
-  if glyph.code is some(code) and needs_macron(code) and not has_clear_macron(regular) {
-    fail Reason.unclear_macron
-  }
-
+  if lacks_clear_macron(glyph) { fail Reason.unclear_macron }
   if regular.advance < 0 { fail Reason.runs_backward }
   proposed = propose(regular, style, settings)
   letter = if regular.advance > 0 { proposed } else { place_mark(regular, proposed, style, vowels) }
