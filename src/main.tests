@@ -156,6 +156,16 @@ test "an option that's given twice is refused" with scenarios {
   })
 }
 
+const too_large = "the proof sheet is too large at this zoom"
+
+test "a zoom that makes the proof sheet too large is refused" with scenarios {
+  (font, zoom) = (each("kupu.bdf", "small.bdf"), each(1000, 32767))
+  with_tool(() => {
+    write_file("small.bdf", bdf_writer.write_font(example_with(" akā")))
+    expect_refused("{font} out --zoom {zoom}", too_large)
+  })
+}
+
 test "two runs at once leave whole files" with scenarios {
   with_tool(() => check_concurrent("kupu.bdf out", "kupu.bdf out"))
 }
