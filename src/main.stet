@@ -192,6 +192,10 @@ fn outputs_for(
     }
   }
 
+  claim before png.encode(picture, zoom) {
+    (picture.width * zoom) * (picture.height * zoom) <= 4_000_000_000
+  }
+
   var outputs: List<Output> = [
     Output { name: "regular.pkf", contents: pack(regular, list.words(:regular)) },
   ]
