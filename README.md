@@ -36,6 +36,10 @@ wrong option or a file that can't be read or saved, and with 3 if a word was rep
 65,536 glyphs takes a few seconds. The proof sheet isn't compressed, so for a font that large use
 `--zoom 1`, which makes it a ninth of the size.
 
+A proof sheet may have up to 4,000,000,000 pixels once it's zoomed, which is a file of about 500 MB.
+If it would have more, whether from the zoom, the font, the text or the reported words, the run
+saves nothing and exits with 2.
+
 ## Checking words
 The word list is UTF-8, and may have a byte-order mark, CRLF and blank lines. A line with a tab names
 one face before its first tab: `regular`, `bold`, `slanted` or `underlined`. Any other line is for
@@ -124,6 +128,7 @@ Saving and reporting:
   reported word. If it exits with 0, no word was reported.
 - Nothing is saved over the regular font or the word list, even through a link. That's judged once,
   just before saving. The program changes files in no other way, except to make the folder.
+- No proof sheet is made that has more than 4,000,000,000 pixels once it's zoomed.
 
 **Only tested.**
 - Counting pieces, holes and strokes, and finding openings, which the checks rely on. They're tried

@@ -196,6 +196,8 @@ fn outputs_for(
     (picture.width * zoom) * (picture.height * zoom) <= 4_000_000_000
   }
 
+  // This comes first, since it may be refused.
+  page = sheet.draw(regular, styled, options.text else sheet.usual_text, checks, options.zoom)
   var outputs: List<Output> = [
     Output { name: "regular.pkf", contents: pack(regular, list.words(:regular)) },
   ]
@@ -205,7 +207,6 @@ fn outputs_for(
     outputs.push(Output { name: "{name}.pkf", contents: pack(derived.font, words) })
   }
 
-  page = sheet.draw(regular, styled, options.text else sheet.usual_text, checks)
   outputs.push(Output { name: "proof.png", contents: png.encode(page, options.zoom) })
   outputs
 }
@@ -276,7 +277,8 @@ fn main() -> u8 {
       }
       WouldReplaceInput(clash) =>
         complain(2, "{clash.output_name} would replace {clash.description}")
-      png.TooLarge(_) => complain(2, "the proof sheet is too large for a PNG at this zoom")
+      sheet.TooLarge(_) | png.TooLarge(_) =>
+        complain(2, "the proof sheet is too large at this zoom")
       io.Error(error) => complain(2, error.unquoted())
     }
   }

@@ -168,17 +168,17 @@ test "a zoom that makes the proof sheet too large is refused" with scenarios {
 
 // Each of these sheets would take over 50 GB, so it has to be refused before it's drawn.
 test "a proof sheet that's too large even at its own size is refused" with scenarios {
-  high = Drawing(32000, 0, 16000, picture("#"))
-  (glyph_count, options) = each(
-    (2000, "--text a"),
-    (1, "--text {"a".repeat(500)}"),
-    (1, "--text '{"a ".repeat(5000)}aa'"),
-    (1, "--text a --words words.txt --width 1"),
+  (glyph_count, advance, options) = each(
+    (2000, 0, "--text a"),
+    (1, 400, "--text {"a".repeat(20_000)}"),
+    (1, 400, "--text '{"a ".repeat(20_000)}'"),
+    (1, 400, "--text a --words words.txt --width 1"),
   )
 
+  high = Drawing(advance, 0, 16000, picture("#"))
   with_tool(() => {
     write_file("font.bdf", bdf_writer.write_font(font_of(List.filled(glyph_count, ('a', high)))))
-    write_file("words.txt", "a".repeat(5000))
+    write_file("words.txt", "a".repeat(100_000))
     expect_refused("font.bdf out --zoom 1 {options}", too_large)
   })
 }

@@ -2,7 +2,7 @@
 // It ends with any words that were reported.
 import ./bitmap { Bitmap, Span }
 import ./drawing { Drawing }
-import ./font { Font }
+import ./font { Font, Scale }
 import ./style { Derived }
 import ./word_check { Checked }
 
@@ -18,27 +18,41 @@ const frame_gap = 2
 
 const reported_words_shown = 20  // in each face
 
-type Placed { drawing: Drawing, pen: Int }
+const max_pixels = 4_000_000_000  // once it's zoomed
+
+pub type TooLarge {}
+
+// A character that the font lacks is shown as an empty box.
+const missing_glyph = Drawing(6, 1, 0, box(4, 7))
+
+// The drawing is borrowed, so that laying out a sheet takes little memory, however large it is.
+type Placed { drawing: read Drawing, pen: Int }
 type Line = List<Placed>
 
-pub fn draw(regular: Font, styled: [Derived], text: Str, checks: [Checked] = []) -> Bitmap {
+// Draws the sheet at its own size, unless it would be too large at the zoom.
+pub fn draw(
+  regular: Font,
+  styled: [Derived],
+  text: Str,
+  checks: [Checked] = [],
+  zoom: Scale = 1,
+) -> Bitmap fails TooLarge {
+  claim if succeeds { (result.width * zoom) * (result.height * zoom) <= max_pixels }
+
   var sample = text_lines(regular, text)
   for derived in styled { sample.append(text_lines(derived.font, text)) }
-  var blocks: List<Bitmap> = [draw_lines(sample)]
+  var blocks: List<Block> = [Block(sample)]
+  columns = chart_columns(regular, styled)
   var next = 0
-  while next < regular.glyphs.size {
-    blocks.push(draw_lines(chart_lines(regular, styled, edit next)))
-  }
+  while next < columns.size { blocks.push(Block(chart_lines(columns, edit next))) }
 
   for checked in checks {
     shown = checked.reported.first_items(reported_words_shown)
     if shown.is_empty() { continue }
-    blocks.push(
-      draw_lines(shown.flat_map(reported => word_lines(checked.font, reported.word.spelling)))
-    )
+    blocks.push(Block(shown.flat_map(reported => word_lines(checked.font, reported.word.spelling))))
   }
 
-  stack(blocks)
+  stack(blocks, zoom)
 }
 
 // Each word has a line of its own, so that it's seen alone, as it was checked.
@@ -84,26 +98,35 @@ fn text_lines(font: Font, text: Str) -> List<Line> {
 }
 
 fn set_glyph(edit line: Line, edit pen: Int, drawing: Drawing) {
+  from drawing
+
   line.push(Placed { drawing, pen })
   pen += drawing.advance
 }
 
-// A character that the font lacks is shown as an empty box.
-fn drawing_for(font: Font, character: Char) -> Drawing {
-  index = font.find(character) else return Drawing(6, 1, 0, box(4, 7))
+fn drawing_for(font: Font, character: Char) -> read Drawing {
+  index = font.find(character) else return missing_glyph
   font.glyphs[index].drawing
 }
 
-// Takes as many glyphs as fit across the sheet, starting at `next`, and gives a line for each face.
-fn chart_lines(regular: Font, styled: [Derived], edit next: Int) -> List<Line> {
-  var lines = List.filled(1 + styled.size, Line()), x = 0
-  while next < regular.glyphs.size {
-    var column: List<Drawing> = [regular.glyphs[next].drawing]
+// Each glyph, and then its styled forms.
+fn chart_columns(regular: Font, styled: [Derived]) -> List<List<Drawing>> {
+  List.filled_by(regular.glyphs.size, index => {
+    var column: List<Drawing> = [regular.glyphs[index].drawing]
     for derived in styled {
-      drawing = derived.font.glyphs[next].drawing
-      column.push(if derived.refusals[next] is none { drawing } else { framed(drawing) })
+      drawing = derived.font.glyphs[index].drawing
+      column.push(if derived.refusals[index] is none { drawing } else { framed(drawing) })
     }
 
+    column
+  })
+}
+
+// Takes as many glyphs as fit across the sheet, starting at `next`, and gives a line for each face.
+fn chart_lines(columns: [List<Drawing>], edit next: Int) -> List<Line> {
+  var lines = List.filled(columns[next].size, Line()), x = 0
+  while next < columns.size {
+    column = columns[next]
     var left = column[0].left, right = left
     for drawing in column {
       (left, right) = (min(left, drawing.left), max(right, drawing.right()))
@@ -135,8 +158,10 @@ fn box(width: Size, height: Size) -> Bitmap {
   pixels
 }
 
-// Draws evenly spaced lines, with room for the tallest and the deepest glyph among them.
-fn draw_lines(lines: [Line]) -> Bitmap {
+// Evenly spaced lines, with room for the tallest and the deepest glyph among them.
+type Block { lines: List<Line>, left: Int, top: Int, width: Size, line_height: Size }
+
+fn Block.new(take lines: List<Line>) -> Block {
   var left = 0, right = 0, bottom = 0, top = 0
   for line in lines {
     for placed in line {
@@ -147,32 +172,49 @@ fn draw_lines(lines: [Line]) -> Bitmap {
     }
   }
 
-  line_height = top - bottom + line_gap
-  var block = Bitmap.blank(right - left, lines.size * line_height)
-  for index, line in lines {
+  Block { lines, left, top, width: right - left, line_height: top - bottom + line_gap }
+}
+
+fn Block.height(self) -> Size { @lines.size * @line_height }
+
+fn Block.pixels(self) -> Bitmap {
+  var pixels = Bitmap.blank(@width, @height())
+  for index, line in @lines {
     for placed in line {
       drawing = placed.drawing
-      y = index * line_height + top - drawing.top()
-      block.draw(drawing.pixels, placed.pen + drawing.left - left, y)
+      y = index * @line_height + @top - drawing.top()
+      pixels.draw(drawing.pixels, placed.pen + drawing.left - @left, y)
     }
   }
 
-  block
+  pixels
 }
 
 // Puts the blocks one below another, with a rule between them.
-fn stack(blocks: [Bitmap]) -> Bitmap {
+fn stack(blocks: [Block], zoom: Scale) -> Bitmap fails TooLarge {
+  claim if succeeds { (result.width * zoom) * (result.height * zoom) <= max_pixels }
+
   var width = usual_width
   for block in blocks { width = max(width, block.width) }
-  var page = Bitmap.blank(width + 2 * margin, blocks.sum(block => block.height + 2 * margin)), y = 0
+  height = blocks.sum(block => block.height() + 2 * margin)
+  var page = blank_page(width + 2 * margin, height, zoom), y = 0
   for block in blocks {
     if y > 0 {
       page.fill(Span { start: margin, end: margin + width }, y - 1)
     }
 
-    page.draw(block, margin, y + margin)
-    y += block.height + 2 * margin
+    page.draw(block.pixels(), margin, y + margin)
+    y += block.height() + 2 * margin
   }
 
   page
+}
+
+fn blank_page(width: Size, height: Size, zoom: Scale) -> Bitmap fails TooLarge {
+  require width > 0
+  claim succeeds == ((width * zoom) * (height * zoom) <= max_pixels)
+
+  // This divides, since the product could overflow.
+  if height > max_pixels / (zoom * zoom) / width { fail TooLarge {} }
+  Bitmap.blank(width, height)
 }

@@ -11,7 +11,7 @@ fn in_every_style(regular: Font) -> List<Derived> {
 }
 
 test "text is set by each glyph's advance, with a box for one that's missing" {
-  block = draw_lines(text_lines(read_font(example_file), "ī.7"))
+  block = Block(text_lines(read_font(example_file), "ī.7")).pixels()
   expect picture_text(Drawing(0, 0, 0, block).pixels)
     == "###........ .......#### .#.....#..# .#.....#..# .#.....#..# .#.....#..# .#.....#..# .#..#..####"
 }
@@ -25,7 +25,7 @@ test "a glyph that was left unchanged is framed" {
   cramped = Glyph { name: "imacron", code: 0x12b, drawing: letter("### .#. .#.") }
   regular = Font { ..read_font(example_file), glyphs: [cramped] }
   var next = 0
-  lines = chart_lines(regular, in_every_style(regular), edit next)
+  lines = chart_lines(chart_columns(regular, in_every_style(regular)), edit next)
   expect lines.map(line => pieces_and_holes(line[0].drawing.pixels))
     == [(1, 0), (2, 1), (2, 1), (2, 1)]
 }
@@ -50,10 +50,13 @@ test "the sheet ends with each face's first 20 reported words, set in that face"
   page = draw(regular, styled, "", check_list(regular, styled, read_list(list), 12))
 
   usual = draw(regular, styled, "")
-  ending = stack([
-    draw_lines(long_words[..20].flat_map(word => text_lines(styled[0].font, word))),
-    draw_lines(text_lines(styled[2].font, "p7")),
-  ])
+  ending = stack(
+    [
+      Block(long_words[..20].flat_map(word => text_lines(styled[0].font, word))),
+      Block(text_lines(styled[2].font, "p7")),
+    ],
+    1,
+  )
 
   // The last row of the usual sheet gains a rule.
   expect page.height == usual.height + ending.height
@@ -66,4 +69,11 @@ test "a reported word is only broken if it's vast, and never before a combining 
   font = read_font(example_file)
   expect word_lines(font, "mana".repeat(100)).size == 1
   expect word_lines(font, "a\u{304}".repeat(1000)).map(line => line.size) == [2 * 667, 2 * 333]
+}
+
+test "a sheet may have just 4,000,000,000 pixels once it's zoomed" {
+  expect blank_page(400, 1000, 100).height == 1000
+  expect blank_page(400, 1001, 100) fails TooLarge {}
+  expect blank_page(401, 1000, 100) fails TooLarge {}
+  expect blank_page(1 << 40, 1 << 40, 32767) fails TooLarge {}
 }

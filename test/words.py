@@ -14,8 +14,8 @@ VOWELS = [*"aeiouāēīōū", "a\u0304", "o\u0304"]
 UNCLEAR = "i\u0304"  # The example's combining macron is at the height of the dot.
 
 
-def run(folder, *options):
-    command = [os.environ["PROGRAM"], EXAMPLE, folder, *options]
+def run(folder, *options, font=EXAMPLE):
+    command = [os.environ["PROGRAM"], font, folder, *options]
     return subprocess.run(command, capture_output=True, encoding="utf-8", timeout=60)
 
 
@@ -104,3 +104,14 @@ assert run("long", "--words", "long.txt").returncode == 0
 # When it's reported, the whole proof sheet mustn't become as wide as it is.
 assert run("long", "--words", "long.txt", "--width", str(WIDTH), "--zoom", "1").returncode == 3
 assert os.path.getsize("long/proof.png") < 50_000_000
+
+# With a large glyph, its sheet is refused. A copy of the glyph for each character would take 32 GB.
+with open("large.bdf", "w", encoding="utf-8") as out:
+    out.write("STARTFONT 2.1\nFONT large\nSIZE 512 72 72\nFONTBOUNDINGBOX 512 512 0 0\nCHARS 2\n")
+    for character in "kā":
+        out.write(f"STARTCHAR block\nENCODING {ord(character)}\nDWIDTH 513 0\nBBX 512 512 0 0\n")
+        out.write("BITMAP\n" + ("F" * 128 + "\n") * 512 + "ENDCHAR\n")
+    out.write("ENDFONT\n")
+result = run("large", "--words", "long.txt", "--zoom", "1", font="large.bdf")
+assert (result.returncode, result.stdout) == (2, ""), result.stderr
+assert "too large at this zoom" in result.stderr and not os.path.exists("large")
