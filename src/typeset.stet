@@ -12,6 +12,7 @@ import ./safety { Reason }
 pub data Letter {
   drawing: Drawing,
   regular: Drawing,
+  has_ink: Bool,  // in the regular glyph, since an underline isn't part of the letter
   is_unchanged: Bool,
   needs_macron: Bool,
   macron_levels: Levels?,  // if it needs a macron, and has one above it with a blank row between
@@ -73,6 +74,7 @@ fn letter_for(code: u32, regular: Drawing, drawing: Drawing, refusal: Reason?) -
   Letter {
     drawing,
     regular,
+    has_ink: regular.pixels.ink_columns(0, regular.pixels.height) is not none,
     is_unchanged: refusal is not none,
     needs_macron: is_long,
     macron_levels: if is_clear { find_macron(regular)?.levels } else { none },
@@ -89,6 +91,7 @@ spec fn is_letter_for(
 ) -> Bool {
   letter.drawing == drawing
     and letter.regular == regular
+    and letter.has_ink == regular.has_any_ink()
     and letter.is_unchanged == (refusal is not none)
     and letter.needs_macron == needs_macron(code)
     and (not letter.is_combining_bar or mark_has_bar(regular))

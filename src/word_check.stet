@@ -89,7 +89,7 @@ spec fn is_fine(alphabet: Alphabet, characters: [Char], limit: Width?) -> Bool {
   word = set_word(alphabet, characters) catch _ { return false }
   extent = extent_of(word)
   is_set_from(word, alphabet, characters)
-    and word.all(placed => not needs_ink(placed.character) or placed.letter.regular.has_any_ink())
+    and word.all(placed => not needs_ink(placed.character) or placed.letter.has_ink)
     and word.all(placed => not placed.letter.is_unchanged)
     and has_every_macron_clear(word)
     and lies_within(word, extent.start, extent.end)
@@ -132,13 +132,7 @@ fn problems_of(alphabet: Alphabet, characters: [Char], limit: Width?) -> List<Pr
   problems
 }
 
-// This goes by the regular glyph, since an underline gives ink to any glyph that has an advance.
-fn is_blank(placed: Placed) -> Bool {
-  claim result == (needs_ink(placed.character) and not placed.letter.regular.has_any_ink())
-
-  pixels = placed.letter.regular.pixels
-  pixels.ink_columns(0, pixels.height) is none and needs_ink(placed.character)
-}
+fn is_blank(placed: Placed) -> Bool { not placed.letter.has_ink and needs_ink(placed.character) }
 
 // Whether Unicode classes a character as a letter, mark, number, punctuation or symbol.
 fn needs_ink(character: Char) -> Bool { character != ' ' and unicode.is_printable(character) }
