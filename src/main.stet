@@ -124,9 +124,10 @@ spec fn is_published(
   options: Options,
   are_words_fine: Bool,
 ) -> Bool {
-  styled = styled_fonts(regular, options.settings())
+  styled = styled_fonts(regular, options.settings()) catch _ { List<Derived>() }
   checks = check_list(regular, styled, list, options.width)
-  is_saved(folder, "regular.pkf", pack(regular, list.words(:regular)))
+  styled.size == Style.all.size
+    and is_saved(folder, "regular.pkf", pack(regular, list.words(:regular)))
     and every derived in styled {
       is_saved(folder, "{derived.style.name}.bdf", bdf_writer.write_font(derived.font))
         and is_saved(
@@ -152,16 +153,24 @@ spec fn is_saved(folder: Path, name: Str, contents: [u8]) -> Bool {
 fn Options.settings(self) -> Settings { Settings { weight: @weight, rows_per_step: @slant } }
 
 fn styled_fonts(regular: Font, settings: Settings) -> List<Derived> {
-  claim result.size == Style.all.size
-  claim every index, derived in result {
-    derived.style == Style.all[index] and is_fairly_derived(regular, settings, derived)
+  claim if succeeds { result.size == Style.all.size }
+  claim if succeeds {
+    every index, derived in result {
+      derived.style == Style.all[index] and is_fairly_derived(regular, settings, derived)
+    }
   }
 
-  Style.all.map(style => styled_font(regular, style, settings))
+  [
+    styled_font(regular, :bold, settings),
+    styled_font(regular, :slanted, settings),
+    styled_font(regular, :underlined, settings),
+  ]
 }
 
 fn styled_font(regular: Font, style: Style, settings: Settings) -> Derived {
-  claim result.style == style and is_fairly_derived(regular, settings, result)
+  claim if succeeds {
+    result.style == style and is_fairly_derived(regular, settings, result)
+  }
 
   var derived = derive(regular, style, settings)
   naming.rename(edit derived.font, style)

@@ -18,9 +18,9 @@ const frame_gap = 2
 
 const reported_words_shown = 20  // in each face
 
-const max_pixels = 4_000_000_000  // once it's zoomed
+pub const max_pixels = 4_000_000_000  // once it's zoomed
 
-pub type TooLarge {}
+pub data TooLarge {}
 
 // A character that the font lacks is shown as an empty box.
 const missing_glyph = Drawing(6, 1, 0, box(4, 7))

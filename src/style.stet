@@ -5,6 +5,7 @@ import ./drawing { Drawing }
 import ./font { Font, Glyph, Metric, Weight, fits_in_font }
 import ./macron { combining_macron, find_macron, has_clear_macron, keeps_macron, needs_macron }
 import ./safety { Reason, gains_only_line, harm, is_same_letter, stands_apart }
+import ./sheet
 import ./slant { RowsPerStep, slant, straighten }
 import ./underline { is_line_within, leaves_room_for_lines, never_touch }
 
@@ -18,11 +19,13 @@ pub data Derived {
   refusals: List<Reason?>,  // for each glyph, why it was left unchanged, if it was
 }
 
-pub fn derive(regular: Font, style: Style, settings: Settings) -> Derived {
-  claim result.style == style and is_fairly_derived(regular, settings, result)
+pub fn derive(regular: Font, style: Style, settings: Settings) -> Derived fails sheet.TooLarge {
+  claim if succeeds {
+    result.style == style and is_fairly_derived(regular, settings, result)
+  }
 
   vowels = styled_vowels(regular, style, settings)
-  var glyphs = List<Glyph>(), refusals = List<Reason?>()
+  var glyphs = List<Glyph>(), refusals = List<Reason?>(), pixel_count = 0
   for done, glyph in regular.glyphs {
     invariant glyphs.size == done and refusals.size == done
     invariant every index in 0..done {
@@ -46,6 +49,9 @@ pub fn derive(regular: Font, style: Style, settings: Settings) -> Derived {
       style_glyph(glyph, style, settings, [])
     }
 
+    // The proof sheet shows them all, and they could fill the memory before it's laid out.
+    pixel_count += drawing.pixels.width * drawing.pixels.height
+    if pixel_count > sheet.max_pixels { fail sheet.TooLarge {} }
     glyphs.push(Glyph { name: glyph.name, code: glyph.code, drawing })
     refusals.push(refusal)
   }

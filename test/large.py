@@ -99,3 +99,12 @@ for style in ["bold", "slanted"]:
 for regular, styled in zip(regular_glyphs, sample_glyphs("out/underlined.bdf")):
     check_underlined(regular, styled)
 check_png("out/proof.png")
+
+# Each underlined glyph takes 32 MB, so the sheet has to be refused before they've all been styled.
+with open("tall.bdf", "w") as out:
+    out.write("STARTFONT 2.1\nFONT tall\nSIZE 16 72 72\nFONTBOUNDINGBOX 1 1 0 16000\nCHARS 5000\n")
+    glyph = "STARTCHAR dot\nENCODING -1\nDWIDTH 16000 0\nBBX 1 1 0 16000\nBITMAP\n80\nENDCHAR\n"
+    out.write(glyph * 5000 + "ENDFONT\n")
+result = subprocess.run([os.environ["PROGRAM"], "tall.bdf", "tall"], capture_output=True, text=True)
+assert (result.returncode, result.stdout) == (2, ""), result.stderr
+assert "too large at this zoom" in result.stderr and not os.path.exists("tall")
