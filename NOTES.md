@@ -1,10 +1,7 @@
 # Notes
 
 ## Open questions
-- **May a letter with a macron borrow its plain letter?** By the words of the ticket for `--borrow`,
-  ā is an accented letter, and would borrow a. But the device would then draw kākā as kaka, which is
-  another word, and rule 3 says that a macron stays above its vowel. So here no letter that needs a
-  macron borrows, not even ǖ or ḡ, and its words are reported as having no glyph for it.
+None.
 
 ## Rules that must always hold
 1. Every letter has as many separate pieces and enclosed holes as it had.
@@ -92,6 +89,7 @@
   A word that passes 4,000 pixels carries on in the next line.
 
 ## Other rules for borrowing
+- No letter that needs a macron borrows, not even ǖ or ḡ.
 - The angstrom sign borrows A, but the kelvin sign, ø and ǽ borrow nothing. A line under a letter, as
   in ḇ, isn't a macron, so that letter borrows.
 - A letter that borrows a glyph with no ink is blank, and is reported under its own code.

@@ -80,6 +80,12 @@ words need that too. The copies are listed before all else, and don't change the
       U+00E9 from U+0065
       U+2019 from U+0027
 
+## Limits
+- Pieces are counted in each glyph alone. A combining mark may come to touch its letter. Only the
+  check of your words tells you, and only for U+0304.
+- `ENCODING -1 97` and `ENCODING 97` are the same code, so the first such glyph is used.
+- Whatever follows ENDFONT is ignored.
+
 ## How far to trust it
 **Checked on every glyph, as the program runs.** A glyph that fails a check is left unchanged.
 - It has as many pieces and holes as the regular one. An underline adds its own pieces.
@@ -152,6 +158,7 @@ Saving and reporting:
   end with the copies.
 - Reading and writing each format, whether a face is packed whole or cut down, that no output
   replaces another, reading the word list, the wording of the reports, and the proof sheet.
+- That a repeated option is refused, and that a sheet that's too large is refused before it's drawn.
 
 ## The packed format
 A `.pkf` file is for a small device, which can search and draw it in place. Its fixed-size numbers
