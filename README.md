@@ -43,8 +43,8 @@ saves nothing and exits with 2.
 ## Checking words
 The word list is UTF-8, and may have a byte-order mark, CRLF and blank lines. A line with a tab names
 one face before its first tab: `regular`, `bold`, `slanted` or `underlined`. Any other line is for
-all four. Spaces and later tabs separate words, which are taken exactly as spelled. A list of 100,000
-lines takes a few seconds at most.
+all four. Only spaces and later tabs separate words, which are taken exactly as spelled and count
+once in each face. A list of 100,000 lines takes a few seconds at most.
 
 Each word is set alone in each of its faces, as the device would set it. Those that have problems
 are reported after the unchanged glyphs, each at the first line that gives it to that face:
@@ -57,8 +57,8 @@ are reported after the unchanged glyphs, each at the first line that gives it to
 | `no glyph for U+014D` | That's the first character that the font lacks. Nothing more is checked. |
 | `U+00E9 is blank` | That's the first letter, mark, number, punctuation mark or symbol whose regular glyph has no ink. The font still has that glyph, so it's styled and packed, and doesn't borrow. |
 | `U+0101 is unchanged` | That's the first character whose glyph is listed for this face. |
-| `a macron isn't clear` | It has no bar, isn't above its own vowel with a blank row between, or touches another character's ink. A U+0304 has to follow a, e, i, o, u or one of their capitals. |
-| `26 pixels wide` | The ink and the first and last pen span more than `--width`. |
+| `a macron isn't clear` | It has no bar, isn't above its own vowel with a blank row between, or touches another character's ink, even at a corner. A U+0304 has to follow a, e, i, o, u or one of their capitals. |
+| `26 pixels wide` | The ink, with any underline, and the first and last pen span more than `--width`. |
 
 Everything is saved even if words are reported, and the proof sheet then ends with each face's first
 20 of them. A face's `.pkf` file holds only the space and the characters of its words, reported or
