@@ -628,3 +628,118 @@ test "all comes out as though the font had ended with the copies" (
     for name in output_names.words() { expect saved("out/{name}") == saved("expected/{name}") }
   })
 }
+
+test "words are measured at the weight and slant that were asked for" with scenarios {
+  options = "--weight 2 --slant 3 --text kākā --zoom 1 --width 22"
+  expect_printed(example_with(" akpuā"), "kākā\nbold\tka\nunderlined\tpapa\n", options, 3, """
+    bold: 6 styled, 0 unchanged
+    slanted: 6 styled, 0 unchanged
+    underlined: 6 styled, 0 unchanged
+    regular words: 1 fine, 0 reported, 3 glyphs packed
+    bold words: 1 fine, 1 reported, 4 glyphs packed
+      line 1, kākā: 34 pixels wide
+    slanted words: 0 fine, 1 reported, 3 glyphs packed
+      line 1, kākā: 28 pixels wide
+    underlined words: 1 fine, 1 reported, 5 glyphs packed
+      line 3, papa: 26 pixels wide
+    """)
+}
+
+test "each style lists its own unchanged glyphs, with their reasons" with scenarios {
+  var font = example_with("a")
+  font.glyphs.append([
+    Glyph { name: "logo", code: none, drawing: Drawing(-4, 0, 0, picture("## ##")) },
+    Glyph { name: "wide", code: 0x62, drawing: Drawing(32767, 16382, 0, picture("# # # #")) },
+    Glyph { name: "imacron", code: 0x12b, drawing: Drawing(9, 3, -4, picture("### ... .#. .#.")) },
+    Glyph { name: "dotbelowcomb", code: 0x323, drawing: Drawing(0, -3, -2, picture("#")) },
+  ])
+
+  stdout = """
+    bold: 3 styled, 2 unchanged
+      logo: it moves the pen to the left
+      U+0062 wide: it would be too large for BDF
+    slanted: 3 styled, 2 unchanged
+      logo: it moves the pen to the left
+      U+0062 wide: it would be too large for BDF
+    underlined: 1 styled, 4 unchanged
+      logo: it moves the pen to the left
+      U+0062 wide: it would be too large for BDF
+      U+012B imacron: its macron wouldn't stay above its vowel
+      U+0323 dotbelowcomb: the underline would touch it
+
+    """
+
+  with_tool(() => {
+    write_file("font.bdf", bdf_writer.write_font(font))
+    expect run_command("font.bdf out --zoom 1") == CommandResult { stdout }
+  })
+}
+
+test "a code that follows -1 counts if it's first, and what follows ENDFONT is ignored"
+    with scenarios {
+  var font = example_with(" ak")
+  font.glyphs.insert(1, font.glyphs[1])
+  font.glyphs[1].name = "wide_a"
+  font.glyphs[1].drawing.advance = 9
+  file = bdf_writer.write_font(font).replace("wide_a\nENCODING 97", "wide_a\nENCODING -1 97")
+  stdout = """
+    bold: 4 styled, 0 unchanged
+    slanted: 4 styled, 0 unchanged
+    underlined: 4 styled, 0 unchanged
+    regular words: 0 fine, 1 reported, 3 glyphs packed
+      line 1, ka: 14 pixels wide
+
+    """
+
+  with_tool(() => {
+    write_file("font.bdf", concat([file, "STARTCHAR stray\nthis is not BDF\n"]))
+    write_file("words.txt", "regular\tka\n")
+    expect run_command("font.bdf out --words words.txt --width 11")
+      == CommandResult { exit_code: 3, stdout }
+  })
+}
+
+test "a letter with a macron and another mark doesn't borrow either" with scenarios {
+  expect_printed(example_with(" aku"), "bold\tkākā kàkà\nregular\tkǖ\n", "--borrow", 3, """
+    borrowed: 1
+      U+00E0 from U+0061
+    bold: 5 styled, 0 unchanged
+    slanted: 5 styled, 0 unchanged
+    underlined: 5 styled, 0 unchanged
+    regular words: 0 fine, 1 reported, 2 glyphs packed
+      line 2, kǖ: no glyph for U+01D6
+    bold words: 1 fine, 1 reported, 3 glyphs packed
+      line 1, kākā: no glyph for U+0101
+    """)
+}
+
+test "a damaged row is reported at its line" with scenarios {
+  with_tool(() => {
+    write_file(
+      "font.bdf",
+      """
+        STARTFONT 2.1
+        FONT t
+        SIZE 13 72 72
+        FONTBOUNDINGBOX 16 13 0 -3
+        CHARS 1
+        STARTCHAR a
+        ENCODING 97
+        DWIDTH 6 0
+        BBX 5 2 0 0
+        BITMAP
+        70
+        0G
+        ENDCHAR
+        ENDFONT
+        """,
+    )
+
+    expect run_command("font.bdf out") == CommandResult {
+      exit_code: 1,
+      stderr: "macrons: font.bdf:12: expected a row of hex digits as wide as BBX says\n",
+    }
+
+    expect output_names.words().all(name => read_file_bytes("out/{name}") is none)
+  })
+}
