@@ -1,10 +1,11 @@
 // Lets a character that the font lacks borrow the glyph of its plain form, as é does from e.
 import unicode
 import ./drawing { Drawing }
+import ./face { Face }
 import ./font { Font, Glyph, code_of }
 import ./macron { needs_macron }
 import ./subset { is_needed, needed_codes }
-import ./word_list { Face, WordList }
+import ./word_list { WordList }
 
 pub data Loan { character: Char, plain: Char, drawing: Drawing }
 

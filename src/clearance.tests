@@ -1,16 +1,16 @@
 import ./drawing { Drawing }
+import ./face { Face }
 import ./font { Font }
 import ./pictures { font_of, letter, numbered, picture, picture_text }
-import ./style { Settings, Style, derive }
+import ./style { Settings, derive_family }
 import ./typeset { alphabet_of, set_word }
 
 const vowel = letter("### #.# ###")
 const long_vowel = letter("### ... ### #.# ###")
 
-fn is_clear_in(regular: Font, spelling: Str, style: Style? = none) -> Bool {
-  derived = derive(regular, style else :bold, Settings {})
-  font = if style is none { regular } else { derived.font }
-  are_macrons_clear(set_word(alphabet_of(regular, font, derived.refusals), spelling.char_list()))
+fn is_clear_in(regular: Font, spelling: Str, face: Face = :regular) -> Bool {
+  alphabet = alphabet_of(derive_family(regular, Settings {}), face)
+  are_macrons_clear(set_word(alphabet, spelling.char_list()))
 }
 
 fn is_clear(spelling: Str) -> Bool {
@@ -82,8 +82,7 @@ test "a combining mark is a clear macron just if it has a bar" {
   })
 
   font = font_of([('a', letter("############ ############")), ('\u{304}', mark)])
-  expect is_clear_in(font, "a\u{304}") == has_bar
-  for style in Style.all { expect is_clear_in(font, "a\u{304}", style) == has_bar }
+  for face in Face.all { expect is_clear_in(font, "a\u{304}", face) == has_bar }
 }
 
 test "the underline of a combining macron that has an advance isn't part of the macron" {

@@ -9,17 +9,17 @@ import system
 import ./bdf_reader { Damaged, read_font }
 import ./bdf_writer
 import ./borrow { Loan, find_loans, with_loans }
+import ./face { FaceFont, Family }
 import ./font { Font, Scale, Weight }
-import ./naming
 import ./packed
 import ./png
 import ./report
 import ./sheet
 import ./slant { RowsPerStep }
-import ./style { Derived, Settings, Style, derive, is_fairly_derived }
+import ./style { Settings, derive_family }
 import ./subset { cut_down }
 import ./word_check { Checked, Width, check_list }
-import ./word_list { BadLine, Word, WordList, face_of, read_list }
+import ./word_list { BadLine, Word, WordList, read_list }
 
 // Derives bold, slanted and underlined fonts from a regular BDF font, keeping its macrons clear.
 data Options {
@@ -66,8 +66,17 @@ fn run(font_path: Path, list_path: Path?, folder: Path, options: Options) -> Boo
     any io.read(from, _) returned file {
       from == font_path and read_font(file) succeeds and any read_words(words_from) returned list {
         loans = loans_for(read_font(file), list, options)
+        regular = with_loans(read_font(file), loans)
         words_from == list_path
-          and is_published(with_loans(read_font(file), loans), loans, list, folder, options, result)
+          and derive_family(regular, options.settings()) succeeds
+          and is_published(
+            derive_family(regular, options.settings()),
+            loans,
+            list,
+            folder,
+            options,
+            result,
+          )
       }
     }
   }
@@ -77,7 +86,8 @@ fn run(font_path: Path, list_path: Path?, folder: Path, options: Options) -> Boo
   loans = loans_for(own, list, options)
   var inputs: List<Input> = [Input { path: font_path, description: "the regular font" }]
   if list_path is some(path) { inputs.push(Input { path, description: "the word list" }) }
-  publish(with_loans(own, loans), loans, list, inputs, folder, options)
+  family = derive_family(with_loans(own, loans), options.settings())
+  publish(family, loans, list, inputs, folder, options)
 }
 
 fn loans_for(own: Font, list: WordList, options: Options) -> List<Loan> {
@@ -94,52 +104,51 @@ fn read_words(list_path: Path?) -> WordList {
   if list_path is some(path) { read_list(io.read(path)) } else { WordList.empty() }
 }
 
-// The regular font already ends with the glyphs that were borrowed.
 fn publish(
-  regular: Font,
+  family: Family,
   loans: [Loan],
   list: WordList,
   inputs: [Input],
   folder: Path,
   options: Options,
 ) -> Bool {
-  claim if succeeds { is_published(regular, loans, list, folder, options, result) }
+  claim if succeeds { is_published(family, loans, list, folder, options, result) }
 
-  styled = styled_fonts(regular, options.settings())
-  checks = check_list(regular, styled, list, options.width)
-  save_all(outputs_for(regular, styled, list, checks, options), folder, inputs)
+  checks = check_list(family, list, options.width)
+  save_all(outputs_for(family, list, checks, options), folder, inputs)
   if options.borrow { io.write_stdout(report.describe_loans(loans)) }
-  for derived in styled { io.write_stdout(report.describe(derived)) }
+  for face_font in family.fonts {
+    if face_font.face.is_styled { io.write_stdout(report.describe(face_font)) }
+  }
+
   for checked in checks { io.write_stdout(report.describe_words(checked)) }
   checks.all(checked => checked.reported.is_empty())
 }
 
-// Each styled font has been saved in both formats, and its unchanged glyphs have been listed. So
-// have the glyphs that were borrowed, and the words that were reported.
+// Each face has been packed. Each styled one has been saved as BDF too, and its unchanged glyphs
+// have been listed. So have the glyphs that were borrowed, and the words that were reported.
 spec fn is_published(
-  regular: Font,
+  family: Family,
   loans: [Loan],
   list: WordList,
   folder: Path,
   options: Options,
   are_words_fine: Bool,
 ) -> Bool {
-  styled = styled_fonts(regular, options.settings()) catch _ { List<Derived>() }
-  checks = check_list(regular, styled, list, options.width)
-  styled.size == Style.all.size
-    and is_saved(folder, "regular.pkf", pack(regular, list.words(:regular)))
-    and every derived in styled {
-      is_saved(folder, "{derived.style.name}.bdf", bdf_writer.write_font(derived.font))
-        and is_saved(
-          folder,
-          "{derived.style.name}.pkf",
-          pack(derived.font, list.words(face_of(derived.style))),
-        )
-        and is_printed(report.describe(derived))
-    }
+  checks = check_list(family, list, options.width)
+  every face_font in family.fonts { is_face_published(face_font, list, folder) }
     and (not options.borrow or is_printed(report.describe_loans(loans)))
     and every checked in checks { is_printed(report.describe_words(checked)) }
     and are_words_fine == checks.all(checked => checked.reported.is_empty())
+}
+
+spec fn is_face_published(face_font: FaceFont, list: WordList, folder: Path) -> Bool {
+  FaceFont { face, font, .. } = face_font
+  is_saved(folder, "{face.name}.pkf", pack(font, list.words(face)))
+    and if face.is_styled {
+      is_saved(folder, "{face.name}.bdf", bdf_writer.write_font(font))
+        and is_printed(report.describe(face_font))
+    }
 }
 
 spec fn is_printed(wanted: Str) -> Bool {
@@ -152,52 +161,19 @@ spec fn is_saved(folder: Path, name: Str, contents: [u8]) -> Bool {
 
 fn Options.settings(self) -> Settings { Settings { weight: @weight, rows_per_step: @slant } }
 
-fn styled_fonts(regular: Font, settings: Settings) -> List<Derived> {
-  claim if succeeds { result.size == Style.all.size }
-  claim if succeeds {
-    every index, derived in result {
-      derived.style == Style.all[index] and is_fairly_derived(regular, settings, derived)
-    }
-  }
-
-  [
-    styled_font(regular, :bold, settings),
-    styled_font(regular, :slanted, settings),
-    styled_font(regular, :underlined, settings),
-  ]
-}
-
-fn styled_font(regular: Font, style: Style, settings: Settings) -> Derived {
-  claim if succeeds {
-    result.style == style and is_fairly_derived(regular, settings, result)
-  }
-
-  var derived = derive(regular, style, settings)
-  naming.rename(edit derived.font, style)
-  derived
-}
-
 fn outputs_for(
-  regular: Font,
-  styled: [Derived],
+  family: Family,
   list: WordList,
   checks: [Checked],
   options: Options,
 ) -> List<Output> {
   claim if succeeds {
-    result.has(Output { name: "regular.pkf", contents: pack(regular, list.words(:regular)) })
-  }
-
-  claim if succeeds {
-    every derived in styled {
-      result.has(Output {
-        name: "{derived.style.name}.bdf",
-        contents: bdf_writer.write_font(derived.font),
-      })
-        and result.has(Output {
-          name: "{derived.style.name}.pkf",
-          contents: pack(derived.font, list.words(face_of(derived.style))),
-        })
+    every face_font in family.fonts {
+      FaceFont { face, font, .. } = face_font
+      result.has(Output { name: "{face.name}.pkf", contents: pack(font, list.words(face)) })
+        and if face.is_styled {
+          result.has(Output { name: "{face.name}.bdf", contents: bdf_writer.write_font(font) })
+        }
     }
   }
 
@@ -206,14 +182,15 @@ fn outputs_for(
   }
 
   // This comes first, since it may be refused.
-  page = sheet.draw(regular, styled, options.text else sheet.usual_text, checks, options.zoom)
-  var outputs: List<Output> = [
-    Output { name: "regular.pkf", contents: pack(regular, list.words(:regular)) },
-  ]
-  for derived in styled {
-    (name, words) = (derived.style.name, list.words(face_of(derived.style)))
-    outputs.push(Output { name: "{name}.bdf", contents: bdf_writer.write_font(derived.font) })
-    outputs.push(Output { name: "{name}.pkf", contents: pack(derived.font, words) })
+  page = sheet.draw(family, options.text else sheet.usual_text, checks, options.zoom)
+  var outputs = List<Output>()
+  for face_font in family.fonts {
+    FaceFont { face, font, .. } = face_font
+    if face.is_styled {
+      outputs.push(Output { name: "{face.name}.bdf", contents: bdf_writer.write_font(font) })
+    }
+
+    outputs.push(Output { name: "{face.name}.pkf", contents: pack(font, list.words(face)) })
   }
 
   outputs.push(Output { name: "proof.png", contents: png.encode(page, options.zoom) })

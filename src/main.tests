@@ -3,8 +3,9 @@ import server/scenarios {
   CommandResult, check_concurrent, read_file_bytes, run_command, write_file,
 }
 import ./drawing { Drawing }
+import ./face { Face }
 import ./font { Glyph }
-import ./pictures { example_file, font_of, letter, noise, picture }
+import ./pictures { example_file, font_of, letter, noise, picture, styled_faces }
 
 fn with_tool(scene: fn()) {
   scenarios.run(main, autostart: false, files: [("kupu.bdf", example_file)], scene)
@@ -18,11 +19,11 @@ test "the example font gets every style" with scenarios {
       stdout: "bold: 69 styled, 0 unchanged\nslanted: 69 styled, 0 unchanged\nunderlined: 69 styled, 0 unchanged\n",
     }
 
-    for style in Style.all {
-      var expected = derive(read_font(example_file), style, Settings {}).font
-      naming.rename(edit expected, style)
-      expect read_font(saved("out/fonts/{style.name}.bdf")) == expected
-      expect saved("out/fonts/{style.name}.pkf") == packed.write_font(expected)
+    family = derive_family(read_font(example_file), Settings {})
+    for face in styled_faces {
+      expected = family.in_face(face).font
+      expect read_font(saved("out/fonts/{face.name}.bdf")) == expected
+      expect saved("out/fonts/{face.name}.pkf") == packed.write_font(expected)
     }
 
     expect saved("out/fonts/regular.pkf") == packed.write_font(read_font(example_file))
@@ -32,10 +33,8 @@ test "the example font gets every style" with scenarios {
 test "the options reach the fonts and the proof sheet" with scenarios {
   with_tool(() => {
     expect run_command("kupu.bdf out -w 2 -s 3 -z 1 -t 'kia ora'").exit_code == 0
-    regular = read_font(example_file)
-    styled =
-      Style.all.map(style => derive(regular, style, Settings { weight: 2, rows_per_step: 3 }))
-    expect saved("out/proof.png") == png.encode(sheet.draw(regular, styled, "kia ora"), 1)
+    family = derive_family(read_font(example_file), Settings { weight: 2, rows_per_step: 3 })
+    expect saved("out/proof.png") == png.encode(sheet.draw(family, "kia ora"), 1)
   })
 }
 
@@ -44,9 +43,9 @@ test "a vowel whose macron touches it is listed" with scenarios {
     write_file("cramped.bdf", example_file.replace("E0\n00\n", "E0\n40\n"))
     result = run_command("cramped.bdf out")
     expect result.exit_code == 0
-    for style in Style.all {
+    for face in styled_faces {
       expect result.stdout.contains("""
-        {style.name}: 67 styled, 2 unchanged
+        {face.name}: 67 styled, 2 unchanged
           U+012A Imacron: the regular glyph has no macron above it with a blank row between
           U+012B imacron: the regular glyph has no macron above it with a blank row between
         """)
@@ -59,8 +58,8 @@ test "both underlined files leave a blank row above a listed letter's macron" wi
   with_tool(() => {
     regular = Font { ..font_of([('Ā', touching)]), ascent: 6, descent: 2 }
     write_file("font.bdf", bdf_writer.write_font(regular))
-    listings = Style.all.map(style => """
-      {style.name}: 0 styled, 1 unchanged
+    listings = styled_faces.map(face => """
+      {face.name}: 0 styled, 1 unchanged
         U+0100 Ā: the regular glyph has no macron above it with a blank row between
 
       """)
@@ -86,17 +85,17 @@ test "a saved font has every glyph, and the ones that are listed are unchanged" 
     write_file("noise.bdf", bdf_writer.write_font(Font { ..read_font(example_file), glyphs }))
     result = run_command("noise.bdf out -z 1")
     expect result.exit_code == 0
-    for style in Style.all {
-      listing = result.stdout.cut_text("{style.name}: ").1 else panic("{style.name} isn't reported")
+    for face in styled_faces {
+      listing = result.stdout.cut_text("{face.name}: ").1 else panic("{face.name} isn't reported")
       listed = listing.cut_text(" unchanged\n").1?.cut_text(" styled, ").0 else panic("no totals")
-      styled = read_font(saved("out/{style.name}.bdf")).glyphs
+      styled = read_font(saved("out/{face.name}.bdf")).glyphs
       expect styled.map(glyph => (glyph.name, glyph.code))
         == glyphs.map(glyph => (glyph.name, glyph.code))
       for index, glyph in glyphs {
         is_listed = listed.contains("glyph{index}:")
         if is_listed { expect styled[index] == glyph }
         if glyph.drawing.advance < 0 { expect is_listed }
-        if style is :bold and not glyph.drawing.is_blank() {
+        if face is :bold and not glyph.drawing.is_blank() {
           expect is_listed == (styled[index] == glyph)
         }
       }
@@ -191,8 +190,8 @@ test "a vowel whose code follows -1 is still in each saved font" with scenarios 
   with_tool(() => {
     write_file("other.bdf", example_file.replace("ENCODING 257", "ENCODING -1 257"))
     expect run_command("other.bdf out").exit_code == 0
-    for style in Style.all {
-      expect read_font(saved("out/{style.name}.bdf")).find('ā') is not none
+    for face in styled_faces {
+      expect read_font(saved("out/{face.name}.bdf")).find('ā') is not none
     }
   })
 }
@@ -267,8 +266,8 @@ fn expect_words_report(font: Font, list: Str, options: Str, exit_code: Int, repo
     styles = run_command("font.bdf whole").stdout
     expect run_command("font.bdf out --words words.txt {options}")
       == CommandResult { exit_code, stdout: "{styles}{report}\n" }
-    for style in Style.all {
-      expect saved("out/{style.name}.bdf") == saved("whole/{style.name}.bdf")
+    for face in styled_faces {
+      expect saved("out/{face.name}.bdf") == saved("whole/{face.name}.bdf")
     }
 
     expect (saved("out/proof.png") == saved("whole/proof.png")) == (exit_code == 0)
@@ -592,7 +591,7 @@ table Sample       | character: Char | lender: Char? {
 
 test "all comes out as though the font had ended with the copies" (
   coded: List<Sample?>,
-  lines: List<(word_list.Face, List<Sample>)>,
+  lines: List<(Face, List<Sample>)>,
   seed: u32,
 ) with scenarios {
   glyphs = List.filled_by(coded.size, index => {

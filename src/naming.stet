@@ -1,7 +1,7 @@
 // Gives a styled font a name and properties of its own, so that programs can tell it from the
 // regular one. They follow the X Logical Font Description (XLFD).
+import ./face { Face }
 import ./font { Font }
-import ./style { Style }
 
 // The properties that are also fields of a name such as
 // -Example-Kupu-Medium-R-Normal--13-130-72-72-P-54-ISO10646-1, and where they are in it.
@@ -21,12 +21,13 @@ const stale_properties = [
   "QUAD_WIDTH", "FIGURE_WIDTH", "NORM_SPACE", "MIN_SPACE", "MAX_SPACE", "END_SPACE",
 ]
 
-pub fn rename(edit font: Font, style: Style) {
+pub fn rename(edit font: Font, face: Face) {
   claim font.glyphs == old font.glyphs
 
   font.properties.retain((name, _) => not stale_properties.any(stale => stale == name))
-  if not is_xlfd(font.name) { font.name.extend("-{style.name}") }
-  match style {
+  if not is_xlfd(font.name) { font.name.extend("-{face.name}") }
+  match face {
+    :regular => {}
     :bold => set(edit font, :weight, "Bold")
     :slanted => set(edit font, :slant, "O")  // for oblique
     :underlined => set(edit font, :added_style, "Underlined")

@@ -1,9 +1,9 @@
 import ./bdf_reader { read_font }
 import ./pictures { example_file }
 
-fn renamed(name: Str, style: Style) -> Text {
+fn renamed(name: Str, face: Face) -> Text {
   var font = Font { ..read_font(example_file), name: name.bytes, glyphs: [] }
-  rename(edit font, style)
+  rename(edit font, face)
   font.name.utf8_lossy()
 }
 

@@ -3,9 +3,12 @@ import random
 import ./bdf_reader { read_font }
 import ./bitmap { Bitmap, Span }
 import ./drawing { Drawing }
+import ./face { Face }
 import ./font { Font, Glyph }
 
 pub const example_file: [u8] = embed "../example/kupu.bdf"
+
+pub const styled_faces: List<Face> = [:bold, :slanted, :underlined]
 
 pub fn font_of(glyphs: [(Char, Drawing)]) -> Font {
   Font {

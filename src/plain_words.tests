@@ -2,9 +2,9 @@
 // vowel and macron was drawn, so it doesn't depend on finding them.
 import random
 import ./drawing { Drawing }
+import ./face { FaceFont }
 import ./font { Font }
 import ./pictures { font_of, has_ink, long_vowel, picture_text, plotted }
-import ./safety { Reason }
 import ./word_check { Problem }
 
 // A vowel stands on the baseline. A macron is one row, as is a combining one, which may be a dot.
@@ -71,11 +71,11 @@ data Pixel { x: Int, level: Int, owner: Int }
 
 pub fn plain_problems(
   drawn: Drawn,
-  font: Font,
-  refusals: [Reason?],
+  face_font: FaceFont,
   spelling: Str,
   limit: Int,
 ) -> List<Problem> {
+  FaceFont { font, refusals, .. } = face_font
   characters = spelling.char_list()
   var problems = List<Problem>(), ink = List<Pixel>(), pen = 0
   for owner, character in characters {

@@ -1,9 +1,9 @@
 // Tells the user what was borrowed, and what happened to each style and to their words.
 import printf
 import ./borrow { Loan }
+import ./face { FaceFont }
 import ./font { Glyph, code_of }
 import ./safety { Reason }
-import ./style { Derived }
 import ./word_check { Checked, Problem, Reported }
 
 // A count, and then a line for each glyph that was borrowed.
@@ -20,24 +20,22 @@ fn loan_line(loan: Loan) -> Text {
 }
 
 // A line of totals, and then one for each glyph that was left unchanged.
-pub fn describe(derived: Derived) -> Text {
-  claim every index, refusal in derived.refusals {
-    if refusal is some(reason) {
-      result.contains(line_for(derived.font.glyphs[index], reason))
-    }
+pub fn describe(styled: FaceFont) -> Text {
+  claim every index, refusal in styled.refusals {
+    if refusal is some(reason) { result.contains(line_for(styled.font.glyphs[index], reason)) }
   }
 
-  unchanged = derived.refusals.count(refusal => refusal is not none)
+  unchanged = styled.refusals.count(refusal => refusal is not none)
   var text =
-    "{derived.style.name}: {derived.refusals.size - unchanged} styled, {unchanged} unchanged\n"
-  for done, refusal in derived.refusals {
+    "{styled.face.name}: {styled.refusals.size - unchanged} styled, {unchanged} unchanged\n"
+  for done, refusal in styled.refusals {
     invariant every index in 0..done {
-      if derived.refusals[index] is some(reason) {
-        text.contains(line_for(derived.font.glyphs[index], reason))
+      if styled.refusals[index] is some(reason) {
+        text.contains(line_for(styled.font.glyphs[index], reason))
       }
     }
 
-    if refusal is some(reason) { text.add(line_for(derived.font.glyphs[done], reason)) }
+    if refusal is some(reason) { text.add(line_for(styled.font.glyphs[done], reason)) }
   }
 
   text

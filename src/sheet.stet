@@ -2,8 +2,8 @@
 // It ends with any words that were reported.
 import ./bitmap { Bitmap, Span }
 import ./drawing { Drawing }
+import ./face { Family }
 import ./font { Font, Scale }
-import ./style { Derived }
 import ./word_check { Checked }
 
 pub const usual_text = "keke kēkē, mana māna, tara tāra. Ngā tūī, ngā pōpoko. ĀĒĪŌŪ"
@@ -30,19 +30,13 @@ type Placed { drawing: read Drawing, pen: Int }
 type Line = List<Placed>
 
 // Draws the sheet at its own size, unless it would be too large at the zoom.
-pub fn draw(
-  regular: Font,
-  styled: [Derived],
-  text: Str,
-  checks: [Checked] = [],
-  zoom: Scale = 1,
-) -> Bitmap fails TooLarge {
+pub fn draw(family: Family, text: Str, checks: [Checked] = [], zoom: Scale = 1) -> Bitmap
+    fails TooLarge {
   claim if succeeds { (result.width * zoom) * (result.height * zoom) <= max_pixels }
 
-  var sample = text_lines(regular, text)
-  for derived in styled { sample.append(text_lines(derived.font, text)) }
+  sample = family.fonts.flat_map(face_font => text_lines(face_font.font, text))
   var blocks: List<Block> = [Block(sample)]
-  columns = chart_columns(regular, styled)
+  columns = chart_columns(family)
   var next = 0
   while next < columns.size { blocks.push(Block(chart_lines(columns, edit next))) }
 
@@ -109,16 +103,13 @@ fn drawing_for(font: Font, character: Char) -> read Drawing {
   font.glyphs[index].drawing
 }
 
-// Each glyph, and then its styled forms.
-fn chart_columns(regular: Font, styled: [Derived]) -> List<List<Drawing>> {
-  List.filled_by(regular.glyphs.size, index => {
-    var column: List<Drawing> = [regular.glyphs[index].drawing]
-    for derived in styled {
-      drawing = derived.font.glyphs[index].drawing
-      column.push(if derived.refusals[index] is none { drawing } else { framed(drawing) })
-    }
-
-    column
+// Each glyph, in every face.
+fn chart_columns(family: Family) -> List<List<Drawing>> {
+  List.filled_by(family.in_face(:regular).font.glyphs.size, index => {
+    family.fonts.map(face_font => {
+      drawing = face_font.font.glyphs[index].drawing
+      if face_font.refusals[index] is none { drawing } else { framed(drawing) }
+    })
   })
 }
 

@@ -2,13 +2,9 @@ import ./bdf_reader { read_font }
 import ./font { Glyph }
 import ./pictures { example_file, letter, picture_text }
 import ./plain_shape { pieces_and_holes }
-import ./style { Settings, Style, derive }
+import ./style { Settings, derive_family }
 import ./word_check { check_list }
 import ./word_list { read_list }
-
-fn in_every_style(regular: Font) -> List<Derived> {
-  Style.all.map(style => derive(regular, style, Settings {}))
-}
 
 test "text is set by each glyph's advance, with a box for one that's missing" {
   block = Block(text_lines(read_font(example_file), "ī.7")).pixels()
@@ -25,35 +21,33 @@ test "a glyph that was left unchanged is framed" {
   cramped = Glyph { name: "imacron", code: 0x12b, drawing: letter("### .#. .#.") }
   regular = Font { ..read_font(example_file), glyphs: [cramped] }
   var next = 0
-  lines = chart_lines(chart_columns(regular, in_every_style(regular)), edit next)
+  lines = chart_lines(chart_columns(derive_family(regular, Settings {})), edit next)
   expect lines.map(line => pieces_and_holes(line[0].drawing.pixels))
     == [(1, 0), (2, 1), (2, 1), (2, 1)]
 }
 
 test "the sheet shows each glyph in each face once, and none touches another" {
-  regular = read_font(example_file)
-  styled = in_every_style(regular)
+  family = derive_family(read_font(example_file), Settings {})
   var pieces = 0
-  for font in [regular].list() + styled.map(derived => derived.font) {
-    pieces += font.glyphs.sum(glyph => pieces_and_holes(glyph.drawing.pixels).0)
+  for face_font in family.fonts {
+    pieces += face_font.font.glyphs.sum(glyph => pieces_and_holes(glyph.drawing.pixels).0)
   }
 
   rules = 3
-  expect pieces_and_holes(draw(regular, styled, "")).0 == pieces + rules
+  expect pieces_and_holes(draw(family, "")).0 == pieces + rules
 }
 
 test "the sheet ends with each face's first 20 reported words, set in that face" {
-  regular = read_font(example_file)
-  styled = in_every_style(regular)
+  family = derive_family(read_font(example_file), Settings {})
   long_words = List.filled_by(21, count => "kākā{"i".repeat(count)}")
   list = "underlined\tp7\nbold\tā {long_words.join(" ")}\nslanted\tā"
-  page = draw(regular, styled, "", check_list(regular, styled, read_list(list), 12))
+  page = draw(family, "", check_list(family, read_list(list), 12))
 
-  usual = draw(regular, styled, "")
+  usual = draw(family, "")
   ending = stack(
     [
-      Block(long_words[..20].flat_map(word => text_lines(styled[0].font, word))),
-      Block(text_lines(styled[2].font, "p7")),
+      Block(long_words[..20].flat_map(word => text_lines(family.in_face(:bold).font, word))),
+      Block(text_lines(family.in_face(:underlined).font, "p7")),
     ],
     1,
   )

@@ -2,39 +2,45 @@
 import ./bold { embolden }
 import ./combining { Vowel, stays_above, vowel_letters }
 import ./drawing { Drawing }
+import ./face { Face, FaceFont, Family }
 import ./font { Font, Glyph, Metric, Weight, fits_in_font }
 import ./macron { combining_macron, find_macron, has_clear_macron, keeps_macron, needs_macron }
+import ./naming
 import ./safety { Reason, gains_only_line, harm, is_same_letter, stands_apart }
 import ./sheet
 import ./slant { RowsPerStep, slant, straighten }
 import ./underline { is_line_within, leaves_room_for_lines, never_touch }
 
-pub type Style = bold | slanted | underlined
-
 pub data Settings { weight: Weight = 1, rows_per_step: RowsPerStep = 4 }
 
-pub data Derived {
-  style: Style,
-  font: Font,
-  refusals: List<Reason?>,  // for each glyph, why it was left unchanged, if it was
-}
-
-pub fn derive(regular: Font, style: Style, settings: Settings) -> Derived fails sheet.TooLarge {
+pub fn derive_family(regular: Font, settings: Settings) -> Family fails sheet.TooLarge {
   claim if succeeds {
-    result.style == style and is_fairly_derived(regular, settings, result)
+    every derived in result.fonts { is_fairly_derived(regular, settings, derived) }
   }
 
-  vowels = styled_vowels(regular, style, settings)
+  Family { fonts: Face.all.map(face => derive(regular, face, settings)) }
+}
+
+fn derive(regular: Font, face: Face, settings: Settings) -> FaceFont fails sheet.TooLarge {
+  claim if succeeds {
+    result.face == face and is_fairly_derived(regular, settings, result)
+  }
+
+  if not face.is_styled {
+    return FaceFont { face, font: regular, refusals: regular.glyphs.map(_ => none) }
+  }
+
+  vowels = styled_vowels(regular, face, settings)
   var glyphs = List<Glyph>(), refusals = List<Reason?>(), pixel_count = 0
   for done, glyph in regular.glyphs {
     invariant glyphs.size == done and refusals.size == done
     invariant every index in 0..done {
-      is_fair_outcome(regular.glyphs[index], style, settings, glyphs[index], refusals[index])
+      is_fair_outcome(regular.glyphs[index], face, settings, glyphs[index], refusals[index])
     }
 
     invariant every index in 0..done {
       if not regular.glyphs[index].is_for(combining_macron) {
-        glyphs[index].drawing == style_glyph(regular.glyphs[index], style, settings, []).0
+        glyphs[index].drawing == style_glyph(regular.glyphs[index], face, settings, []).0
       } else {
         refusals[index] is not none
           or vowels.all(
@@ -44,9 +50,9 @@ pub fn derive(regular: Font, style: Style, settings: Settings) -> Derived fails 
     }
 
     (drawing, refusal) = if glyph.is_for(combining_macron) {
-      style_glyph(glyph, style, settings, vowels)
+      style_glyph(glyph, face, settings, vowels)
     } else {
-      style_glyph(glyph, style, settings, [])
+      style_glyph(glyph, face, settings, [])
     }
 
     // The proof sheet shows them all, and they could fill the memory before it's laid out.
@@ -56,13 +62,15 @@ pub fn derive(regular: Font, style: Style, settings: Settings) -> Derived fails 
     refusals.push(refusal)
   }
 
-  descent = if style is :underlined {
+  descent = if face is :underlined {
     underlined_descent(regular, settings.weight)
   } else {
     regular.descent
   }
 
-  Derived { style, font: Font { ..regular, descent, glyphs }, refusals }
+  var font = Font { ..regular, descent, glyphs }
+  naming.rename(edit font, face)
+  FaceFont { face, font, refusals }
 }
 
 // Leaves a blank row between an underline and the next line of text, whose macrons may stand above
@@ -88,13 +96,16 @@ fn lacks_clear_macron(glyph: Glyph) -> Bool {
   glyph.code is some(code) and needs_macron(code) and not has_clear_macron(glyph.drawing)
 }
 
-// All that's promised of a styled font's glyphs.
-pub spec fn is_fairly_derived(regular: Font, settings: Settings, derived: Derived) -> Bool {
+// All that's promised of a face's glyphs.
+pub spec fn is_fairly_derived(regular: Font, settings: Settings, derived: FaceFont) -> Bool {
+  if not derived.face.is_styled {
+    return identical(derived.font, regular) and derived.refusals.all(refusal => refusal is none)
+  }
+
   styled = derived.font.glyphs
   styled.size == regular.glyphs.size
-    and derived.refusals.size == regular.glyphs.size
     and every index, glyph in regular.glyphs {
-      is_fair_outcome(glyph, derived.style, settings, styled[index], derived.refusals[index])
+      is_fair_outcome(glyph, derived.face, settings, styled[index], derived.refusals[index])
     }
     and every index, glyph in regular.glyphs {
       if glyph.is_for(combining_macron) and derived.refusals[index] is none {
@@ -106,17 +117,17 @@ pub spec fn is_fairly_derived(regular: Font, settings: Settings, derived: Derive
 // A glyph keeps its name and code. It's either safely styled, or else unchanged and refused.
 spec fn is_fair_outcome(
   glyph: Glyph,
-  style: Style,
+  face: Face,
   settings: Settings,
   outcome: Glyph,
   refusal: Reason?,
 ) -> Bool {
   if outcome.name != glyph.name or outcome.code != glyph.code { return false }
   if refusal is not none { return outcome.drawing == glyph.drawing }
-  is_safely_styled(glyph, style, settings, outcome.drawing)
+  is_safely_styled(glyph, face, settings, outcome.drawing)
 }
 
-spec fn is_safely_styled(glyph: Glyph, style: Style, settings: Settings, styled: Drawing) -> Bool {
+spec fn is_safely_styled(glyph: Glyph, face: Face, settings: Settings, styled: Drawing) -> Bool {
   opaque
 
   regular = glyph.drawing
@@ -124,7 +135,7 @@ spec fn is_safely_styled(glyph: Glyph, style: Style, settings: Settings, styled:
     return false
   }
 
-  if style is :underlined {
+  if face is :underlined {
     if regular.advance > 0 {
       return is_safely_underlined(regular, settings.weight, styled)
     }
@@ -132,7 +143,7 @@ spec fn is_safely_styled(glyph: Glyph, style: Style, settings: Settings, styled:
     if not leaves_room_for_lines(styled, settings.weight) { return false }
   }
 
-  is_same_letter(regular, styled, upright(styled, style, settings))
+  is_same_letter(regular, styled, upright(styled, face, settings))
 }
 
 // The macron is measured twice: without the line, which could pass for part of the vowel, and with
@@ -159,20 +170,17 @@ spec fn stays_above_vowels(regular: Font, styled: [Glyph], macron: Int) -> Bool 
   }
 }
 
-fn styled_vowels(font: Font, style: Style, settings: Settings) -> List<Vowel> {
+fn styled_vowels(font: Font, face: Face, settings: Settings) -> List<Vowel> {
   claim every character in vowel_letters {
     if font.find(character) is some(at) {
       glyph = font.glyphs[at]
-      result.has(Vowel {
-        regular: glyph.drawing,
-        styled: style_glyph(glyph, style, settings, []).0,
-      })
+      result.has(Vowel { regular: glyph.drawing, styled: style_glyph(glyph, face, settings, []).0 })
     }
   }
 
   vowel_letters.filter_map(character => {
     glyph = font.glyphs[try font.find(character)]
-    Vowel { regular: glyph.drawing, styled: style_glyph(glyph, style, settings, []).0 }
+    Vowel { regular: glyph.drawing, styled: style_glyph(glyph, face, settings, []).0 }
   })
 }
 
@@ -180,26 +188,26 @@ fn styled_vowels(font: Font, style: Style, settings: Settings) -> List<Vowel> {
 // the vowels that it has to stay above.
 fn style_glyph(
   glyph: Glyph,
-  style: Style,
+  face: Face,
   settings: Settings,
   vowels: [Vowel],
 ) -> (Drawing, Reason?) {
   claim if result.1 is none {
-    is_safely_styled(glyph, style, settings, result.0)
+    is_safely_styled(glyph, face, settings, result.0)
       and vowels.all(vowel => stays_above(vowel, glyph.drawing, result.0))
   } else {
     result.0 == glyph.drawing
   }
 
-  styled = style_safely(glyph, style, settings, vowels) catch reason {
+  styled = style_safely(glyph, face, settings, vowels) catch reason {
     return (glyph.drawing, reason)
   }
 
   (styled, none)
 }
 
-fn style_safely(glyph: Glyph, style: Style, settings: Settings, vowels: [Vowel]) -> Drawing {
-  claim if succeeds { is_safely_styled(glyph, style, settings, result) }
+fn style_safely(glyph: Glyph, face: Face, settings: Settings, vowels: [Vowel]) -> Drawing {
+  claim if succeeds { is_safely_styled(glyph, face, settings, result) }
   claim if succeeds {
     vowels.all(vowel => stays_above(vowel, glyph.drawing, result))
   }
@@ -207,10 +215,10 @@ fn style_safely(glyph: Glyph, style: Style, settings: Settings, vowels: [Vowel])
   regular = glyph.drawing
   if lacks_clear_macron(glyph) { fail Reason.unclear_macron }
   if regular.advance < 0 { fail Reason.runs_backward }
-  proposed = propose(regular, style, settings)
-  letter = if regular.advance > 0 { proposed } else { place_mark(regular, proposed, style, vowels) }
-  if harm(regular, letter, upright(letter, style, settings)) is some(reason) { fail reason }
-  has_line = style is :underlined and regular.advance > 0
+  proposed = propose(regular, face, settings)
+  letter = if regular.advance > 0 { proposed } else { place_mark(regular, proposed, face, vowels) }
+  if harm(regular, letter, upright(letter, face, settings)) is some(reason) { fail reason }
+  has_line = face is :underlined and regular.advance > 0
   styled = if has_line { with_line(letter, settings.weight) } else { letter }
   if has_line and not keeps_macron(regular, styled) { fail Reason.moves_macron }
   if not vowels.all(vowel => stays_above(vowel, regular, styled)) { fail Reason.moves_macron }
@@ -219,8 +227,9 @@ fn style_safely(glyph: Glyph, style: Style, settings: Settings, vowels: [Vowel])
 }
 
 // Returns the styled letter, without any underline. It hasn't been checked yet.
-fn propose(regular: Drawing, style: Style, settings: Settings) -> Drawing {
-  match style {
+fn propose(regular: Drawing, face: Face, settings: Settings) -> Drawing {
+  match face {
+    :regular => regular
     :bold => embolden(regular, settings.weight)
     :slanted => slant(regular, settings.rows_per_step)
     :underlined => underline.make_room(regular, settings.weight)
@@ -233,21 +242,21 @@ fn with_line(letter: Drawing, weight: Weight) -> Drawing {
   letter.overlaid(line)
 }
 
-fn upright(letter: Drawing, style: Style, settings: Settings) -> Drawing {
-  if style is :slanted { straighten(letter, settings.rows_per_step) } else { letter }
+fn upright(letter: Drawing, face: Face, settings: Settings) -> Drawing {
+  if face is :slanted { straighten(letter, settings.rows_per_step) } else { letter }
 }
 
 // Finishes a glyph that has no advance.
-fn place_mark(regular: Drawing, proposed: Drawing, style: Style, vowels: [Vowel]) -> Drawing {
+fn place_mark(regular: Drawing, proposed: Drawing, face: Face, vowels: [Vowel]) -> Drawing {
   require regular.advance == 0
   claim every thickness: Weight {
-    if succeeds and style is :underlined and leaves_room_for_lines(proposed, thickness) {
+    if succeeds and face is :underlined and leaves_room_for_lines(proposed, thickness) {
       leaves_room_for_lines(result, thickness)
     }
   }
 
   // The line belongs to the letter before, so it can't break around a mark that needs room.
-  if style is :underlined and proposed != regular { fail Reason.meets_underline }
+  if face is :underlined and proposed != regular { fail Reason.meets_underline }
   mark = combining.without_advance(proposed)
   combining.place_macron(regular, mark, vowels) else fail Reason.moves_macron
 }

@@ -1,7 +1,7 @@
 import ./bdf_reader { read_font }
 import ./pictures {
   example_file, font_of, has_ink, inked_columns, letter, long_vowel, noise, picture, plotted,
-  spaced,
+  spaced, styled_faces,
 }
 import ./plain_shape { expect_same_shape }
 
@@ -9,7 +9,7 @@ test "every glyph of the example font is made bold and slanted" {
   regular = read_font(example_file)
   amount = each(1, 2, 3)
   settings = Settings { weight: amount, rows_per_step: 2 + amount }
-  derived = derive(regular, each(Style.bold, :slanted), settings)
+  derived = derive(regular, each(Face.bold, :slanted), settings)
   expect derived.refusals.all(refusal => refusal is none)
   for index, glyph in regular.glyphs {
     styled = derived.font.glyphs[index]
@@ -17,6 +17,23 @@ test "every glyph of the example font is made bold and slanted" {
     if glyph.drawing.pixels.height > 5 { expect styled != glyph }
     expect_same_shape(glyph.drawing.pixels, styled.drawing.pixels)
   }
+}
+
+test "the regular face is the font as it came, even with glyphs that no style takes" {
+  regular = font_of([('ū', letter("### #.# #.# ###")), ('a', Drawing(-4, 0, 0, picture("#")))])
+  family = derive_family(regular, Settings {})
+  expect family.fonts.map(derived => derived.face) == Face.all
+  expect family.in_face(:regular)
+    == FaceFont { face: :regular, font: regular, refusals: [none, none] }
+}
+
+test "a styled face is named for its style" {
+  face = each(styled_faces)
+  regular = read_font(example_file)
+  styled = derive(regular, face, Settings {}).font
+  var expected = Font { ..regular, descent: styled.descent, glyphs: styled.glyphs }
+  naming.rename(edit expected, face)
+  expect styled == expected
 }
 
 test "a glyph that can't be styled safely is left unchanged, with the reason" {
@@ -27,7 +44,7 @@ test "a glyph that can't be styled safely is left unchanged, with the reason" {
     ('b', Drawing(32767, 16382, 0, picture("# # # #"))),
   ])
 
-  derived = derive(regular, each(Style.all), Settings {})
+  derived = derive(regular, each(styled_faces), Settings {})
   expect derived.font.glyphs == regular.glyphs
   expect derived.refusals == [:unclear_macron, :unclear_macron, :runs_backward, :too_large]
 }
@@ -41,7 +58,7 @@ test "an underlined font leaves a blank row above the next line of text" {
 test "a combining macron has no advance, and stays above each round vowel" {
   amount = each(1, 2, 3)
   settings = Settings { weight: amount, rows_per_step: 2 + amount }
-  font = derive(read_font(example_file), each(Style.all), settings).font
+  font = derive(read_font(example_file), each(styled_faces), settings).font
   mark = font.glyphs[font.find(combining_macron) else panic("it's lost")].drawing
   expect mark.advance == 0 and mark.bottom == 7
   for character in "aeou".chars {
@@ -75,13 +92,13 @@ test "a glyph is listed if the underline would run through the row under its mac
   expect derived.font.glyphs == regular.glyphs and derived.refusals == [:moves_macron]
 }
 
-fn expect_macron_kept(seed: u32, style: Style, settings: Settings) {
+fn expect_macron_kept(seed: u32, face: Face, settings: Settings) {
   drawn = long_vowel(seed)
-  derived = derive(font_of([('ā', drawn.drawing)]), style, settings)
+  derived = derive(font_of([('ā', drawn.drawing)]), face, settings)
   expect derived.refusals == [none]
 
   styled = derived.font.glyphs[0].drawing
-  letter_alone = if style is :underlined {
+  letter_alone = if face is :underlined {
     underline.make_room(drawn.drawing, settings.weight)
   } else {
     styled
@@ -96,14 +113,17 @@ fn expect_macron_kept(seed: u32, style: Style, settings: Settings) {
 // The test knows where it drew the macron, so it doesn't depend on finding one.
 test "random long vowels are styled, with the macron still above them" (seed: u32) {
   amount = each(1, 2, 3)
-  expect_macron_kept(seed, each(Style.all), Settings { weight: amount, rows_per_step: 2 + amount })
+  expect_macron_kept(seed, each(styled_faces), Settings {
+    weight: amount,
+    rows_per_step: 2 + amount,
+  })
 }
 
 test "a random long vowel is listed if no blank row is left under its macron" (seed: u32) {
   drawn = long_vowel(seed)
   link = Drawing(0, 0, 0, plotted(1, drawn.macron_level, (_, _) => true))
   regular = font_of([('ā', drawn.drawing.overlaid(link))])
-  expect derive(regular, each(Style.all), Settings {}).refusals == [:unclear_macron]
+  expect derive(regular, each(styled_faces), Settings {}).refusals == [:unclear_macron]
 }
 
 test "a bar stays above its vowel when the dots under it are wider" {
@@ -117,7 +137,7 @@ test "a bar stays above its vowel when the dots under it are wider" {
 // This is how DejaVu Sans comes out at 10 pixels.
 test "a vowel whose macron touches it is listed, though its dots stand clear" {
   regular = font_of([('ṻ', letter(".#.#. ..... .###. #...# #...# #...# #...# .####"))])
-  expect derive(regular, each(Style.all), Settings {}).refusals == [:unclear_macron]
+  expect derive(regular, each(styled_faces), Settings {}).refusals == [:unclear_macron]
 }
 
 test "an underline stays clear of a macron in the next line that stands above the ascent" {

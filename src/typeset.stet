@@ -1,7 +1,8 @@
 // Sets a word as the device would: each glyph at the pen, which then moves by its advance.
 import ./bitmap { Span }
 import ./drawing { Drawing }
-import ./font { Font, code_of }
+import ./face { Face, FaceFont, Family }
+import ./font { code_of }
 import ./macron {
   Levels, combining_macron, find_macron, has_clear_macron, keeps_macron, mark_has_bar, needs_macron,
   stands_over,
@@ -23,35 +24,24 @@ pub data Letter {
 pub type Alphabet = Map<u32, Letter>
 
 // As in a packed font, only the first glyph of each code is used.
-pub fn alphabet_of(regular: Font, font: Font, refusals: [Reason?]) -> Alphabet {
-  require regular.glyphs.size == font.glyphs.size, refusals.size == font.glyphs.size
+pub fn alphabet_of(family: Family, face: Face) -> Alphabet {
   claim every character: Char {
-    if font.find(character) is some(at) {
+    if family.in_face(face).font.find(character) is some(at) {
       result.get(code_of(character)) is some(letter)
-        and is_letter_for(
-          letter,
-          code_of(character),
-          regular.glyphs[at].drawing,
-          font.glyphs[at].drawing,
-          refusals[at],
-        )
+        and is_letter_at(letter, code_of(character), family, face, at)
     } else {
       not result.has(code_of(character))
     }
   }
 
+  regular = family.in_face(:regular).font
+  FaceFont { font, refusals, .. } = family.in_face(face)
   var alphabet = Alphabet()
   for index, glyph in font.glyphs {
     invariant every character: Char {
       if font.find(character) is some(at) and at < index {
         alphabet.get(code_of(character)) is some(letter)
-          and is_letter_for(
-            letter,
-            code_of(character),
-            regular.glyphs[at].drawing,
-            font.glyphs[at].drawing,
-            refusals[at],
-          )
+          and is_letter_at(letter, code_of(character), family, face, at)
       } else {
         not alphabet.has(code_of(character))
       }
@@ -64,6 +54,12 @@ pub fn alphabet_of(regular: Font, font: Font, refusals: [Reason?]) -> Alphabet {
   }
 
   alphabet
+}
+
+spec fn is_letter_at(letter: Letter, code: u32, family: Family, face: Face, at: Int) -> Bool {
+  regular = family.in_face(:regular).font.glyphs[at].drawing
+  FaceFont { font, refusals, .. } = family.in_face(face)
+  is_letter_for(letter, code, regular, font.glyphs[at].drawing, refusals[at])
 }
 
 fn letter_for(code: u32, regular: Drawing, drawing: Drawing, refusal: Reason?) -> Letter {

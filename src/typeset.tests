@@ -1,4 +1,5 @@
 import ./pictures { font_of, letter, picture }
+import ./style { Settings, derive_family }
 
 fn width(spelling: Str) -> Int {
   font = font_of([
@@ -9,7 +10,7 @@ fn width(spelling: Str) -> Int {
     ('<', Drawing.blank(-9)),
   ])
 
-  alphabet = alphabet_of(font, font, List<Reason?>.filled(font.glyphs.size, none))
+  alphabet = alphabet_of(derive_family(font, Settings {}), :regular)
   extent_of(set_word(alphabet, spelling.char_list())).size()
 }
 

@@ -1,12 +1,11 @@
 // Finds what's wrong with each of a face's words.
 import unicode
 import ./clearance { are_macrons_clear, has_every_macron_clear }
+import ./face { Face, Family }
 import ./font { Font }
-import ./safety { Reason }
-import ./style { Derived }
 import ./subset { cut_down }
 import ./typeset { Alphabet, Placed, alphabet_of, extent_of, is_set_from, lies_within, set_word }
-import ./word_list { Face, Word, WordList, face_of }
+import ./word_list { Word, WordList }
 
 pub type Width = Int where it >= 1
 
@@ -22,23 +21,10 @@ pub data Checked {
 }
 
 // Checks each face that has words, in order.
-pub fn check_list(
-  regular: Font,
-  styled: [Derived],
-  list: WordList,
-  limit: Width?,
-) -> List<Checked> {
-  claim if not list.words(:regular).is_empty() {
-    alphabet = alphabet_of(regular, regular, nothing_refused(regular))
-    any checked in result {
-      is_check_of(checked, :regular, alphabet, list.words(:regular), limit)
-    }
-  }
-
-  claim every derived in styled {
-    face = face_of(derived.style)
+pub fn check_list(family: Family, list: WordList, limit: Width?) -> List<Checked> {
+  claim every face in Face.all {
     if not list.words(face).is_empty() {
-      alphabet = alphabet_of(regular, derived.font, derived.refusals)
+      alphabet = alphabet_of(family, face)
       any checked in result {
         is_check_of(checked, face, alphabet, list.words(face), limit)
       }
@@ -46,24 +32,13 @@ pub fn check_list(
   }
 
   var checks = List<Checked>()
-  if not list.words(:regular).is_empty() {
-    refusals = nothing_refused(regular)
-    checks.push(check_face(:regular, regular, regular, refusals, list.words(:regular), limit))
-  }
-
-  for derived in styled {
-    face = face_of(derived.style)
-    if not list.words(face).is_empty() {
-      checks.push(
-        check_face(face, regular, derived.font, derived.refusals, list.words(face), limit)
-      )
-    }
+  for face in Face.all {
+    words = list.words(face)
+    if not words.is_empty() { checks.push(check_face(family, face, words, limit)) }
   }
 
   checks
 }
-
-fn nothing_refused(font: Font) -> List<Reason?> { List<Reason?>.filled(font.glyphs.size, none) }
 
 // Each word is either reported or fine, and the rest are counted.
 spec fn is_check_of(
@@ -96,24 +71,18 @@ spec fn is_fine(alphabet: Alphabet, characters: [Char], limit: Width?) -> Bool {
     and if limit is some(most) { extent.end - extent.start <= most }
 }
 
-fn check_face(
-  face: Face,
-  regular: Font,
-  font: Font,
-  refusals: [Reason?],
-  words: [Word],
-  limit: Width?,
-) -> Checked {
-  claim is_check_of(result, face, alphabet_of(regular, font, refusals), words, limit)
+fn check_face(family: Family, face: Face, words: [Word], limit: Width?) -> Checked {
+  claim is_check_of(result, face, alphabet_of(family, face), words, limit)
 
-  alphabet = alphabet_of(regular, font, refusals)
+  alphabet = alphabet_of(family, face)
   var reported = List<Reported>()
   for word in words {
     problems = problems_of(alphabet, word.spelling.char_list(), limit)
     if not problems.is_empty() { reported.push(Reported { word, problems }) }
   }
 
-  Checked { face, font: cut_down(font, words), fine_count: words.size - reported.size, reported }
+  font = cut_down(family.in_face(face).font, words)
+  Checked { face, font, fine_count: words.size - reported.size, reported }
 }
 
 fn problems_of(alphabet: Alphabet, characters: [Char], limit: Width?) -> List<Problem> {

@@ -2,12 +2,12 @@ import random
 import ./drawing { Drawing }
 import ./pictures { font_of, letter, picture }
 import ./plain_words { plain_problems, random_font, random_word }
-import ./style { Settings, Style, derive }
+import ./style { Settings, derive_family }
 import ./word_list { read_list }
 
 fn problems_in(regular: Font, face: Face, spelling: Str, limit: Width? = none) -> List<Problem> {
-  styled = Style.all.map(style => derive(regular, style, Settings {}))
-  [checked] = check_list(regular, styled, read_list("{face.name}\t{spelling}"), limit) else {
+  family = derive_family(regular, Settings {})
+  [checked] = check_list(family, read_list("{face.name}\t{spelling}"), limit) else {
     panic("just one face has words")
   }
 
@@ -53,22 +53,16 @@ test "random words have the problems that a plain check finds" (seed: u32) {
   var rng = random.new(~seed)
   drawn = random_font(seed)
   settings = Settings { weight: 1 + rng.below(2), rows_per_step: 3 + rng.below(3) }
-  styled = Style.all.map(style => derive(drawn.font, style, settings))
+  family = derive_family(drawn.font, settings)
   list = read_list(List.filled_by(20, _ => random_word(edit rng)).join("\n"))
   limit = 1 + rng.below(40)
 
-  checks = check_list(drawn.font, styled, list, limit)
+  checks = check_list(family, list, limit)
   expect checks.map(checked => checked.face) == Face.all
-  for index, checked in checks {
-    font = if index == 0 { drawn.font } else { styled[index - 1].font }
-    refusals = if index == 0 {
-      List<Reason?>.filled(font.glyphs.size, none)
-    } else {
-      styled[index - 1].refusals
-    }
-
+  for checked in checks {
     verdicts = list.words(checked.face).map(word => {
-      Reported { word, problems: plain_problems(drawn, font, refusals, word.spelling, limit) }
+      problems = plain_problems(drawn, family.in_face(checked.face), word.spelling, limit)
+      Reported { word, problems }
     })
 
     expect checked.reported == verdicts.filter(verdict => not verdict.problems.is_empty())

@@ -1,13 +1,5 @@
 // Reads the dictionary's words, and which faces each is set in.
-import ./style { Style }
-
-pub type Face = regular | bold | slanted | underlined
-
-pub table face_of(style: Style) -> Face {
-  :bold       => :bold
-  :slanted    => :slanted
-  :underlined => :underlined
-}
+import ./face { Face }
 
 pub data Word { line_number: Int, spelling: Text }
 
