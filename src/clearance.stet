@@ -1,7 +1,7 @@
 // Says whether the macrons in a word are clear: each above its own vowel, and touching nothing.
 import ./bitmap { Span }
 import ./combining { is_clear_above, levels_over, vowel_letters }
-import ./macron { Levels, combining_macron, stands_over }
+import ./macron { Levels, stands_over }
 import ./typeset { Placed }
 
 pub fn are_macrons_clear(word: [Placed]) -> Bool {
@@ -9,8 +9,13 @@ pub fn are_macrons_clear(word: [Placed]) -> Bool {
 
   reaches = reaches_of(word)
   for at, placed in word {
-    if not placed.letter.needs_macron and placed.character != combining_macron { continue }
-    levels = levels_above_vowel(word, at) else return false
+    levels = match placed.letter.macron {
+      :not_needed => continue
+      :clear(own) => own
+      :unclear | :combining(false) => return false
+      :combining(true) => levels_above_vowel(word, at) else return false
+    }
+
     if touches_others(word, reaches, at, levels) { return false }
   }
 
@@ -19,22 +24,22 @@ pub fn are_macrons_clear(word: [Placed]) -> Bool {
 
 pub spec fn has_every_macron_clear(word: [Placed]) -> Bool {
   every at, placed in word {
-    if placed.character == combining_macron {
-      at > 0
-        and placed.letter.is_combining_bar
-        and vowel_letters.has(word[at - 1].character)
-        and levels_over(word[at - 1].letter.regular, placed.letter.regular) is some(levels)
-        and stands_over(
-          placed.letter.drawing,
-          word[at - 1].letter.drawing.advance,
-          word[at - 1].letter.drawing,
-          levels,
-        )
-        and touches_no_other(word, at, levels)
-    } else if placed.letter.needs_macron {
-      placed.letter.macron_levels is some(levels) and touches_no_other(word, at, levels)
+    match placed.letter.macron {
+      :not_needed => true
+      :clear(levels) => touches_no_other(word, at, levels)
+      :unclear => false
+      :combining(has_bar) => has_bar and is_clear_after_vowel(word, at)
     }
   }
+}
+
+spec fn is_clear_after_vowel(word: [Placed], at: Int) -> Bool {
+  vowel = word.get(at - 1) else return false
+  macron = word[at].letter
+  vowel_letters.has(vowel.character)
+    and levels_over(vowel.letter.regular, macron.regular) is some(levels)
+    and stands_over(macron.drawing, vowel.letter.drawing.advance, vowel.letter.drawing, levels)
+    and touches_no_other(word, at, levels)
 }
 
 spec fn touches_no_other(word: [Placed], at: Int, levels: Levels) -> Bool {
@@ -58,14 +63,13 @@ spec fn is_blank_around(placed: Placed, x: Int, level: Int) -> Bool {
   }
 }
 
-// Where a character's macron is, if it has a bar and is above its vowel with a blank row between.
+// Where a combining macron is, if it follows a vowel and is above it with a blank row between.
 fn levels_above_vowel(word: [Placed], at: Int) -> Levels? {
-  mark = word[at].letter
-  if word[at].character != combining_macron { return mark.macron_levels }
+  macron = word[at].letter
   vowel = try word.get(at - 1)
-  if not vowel_letters.has(vowel.character) or not mark.is_combining_bar { return none }
-  levels = try levels_over(vowel.letter.regular, mark.regular)
-  if is_clear_above(vowel.letter.drawing, mark.drawing, levels) { levels } else { none }
+  if not vowel_letters.has(vowel.character) { return none }
+  levels = try levels_over(vowel.letter.regular, macron.regular)
+  if is_clear_above(vowel.letter.drawing, macron.drawing, levels) { levels } else { none }
 }
 
 // For each glyph, where the ink starts of it and all that follow, and where the ink ends of it and

@@ -2,7 +2,7 @@
 // spells ā that way, as an a and then a combining macron.
 import ./bitmap { Span }
 import ./drawing { Drawing }
-import ./macron { Levels, Mark, find_letter, stands_over }
+import ./macron { Levels, find_letter, is_over, stands_over }
 
 pub const vowel_letters: List<Char> = ['a', 'e', 'i', 'o', 'u', 'A', 'E', 'I', 'O', 'U']
 
@@ -53,5 +53,5 @@ pub fn is_clear_above(vowel: Drawing, macron: Drawing, levels: Levels) -> Bool {
   levels.letter_top < levels.bottom
     and vowel.is_blank_level(levels.letter_top)
     and macron.is_blank_level(levels.letter_top)
-    and Mark { columns, letter, levels }.is_over_letter()
+    and is_over(columns, letter)
 }

@@ -1,6 +1,6 @@
 import ./pictures { letter }
 
-fn is_clear(text: Str) -> Bool { has_clear_macron(letter(text)) }
+fn is_clear(text: Str) -> Bool { macron_of(code_of('ā'), letter(text)) is :clear(_) }
 
 test is_clear {
   "### ... #.# #.# ###"           => true
@@ -23,11 +23,25 @@ test is_clear {
 }
 
 test "a mark's position is measured from the pen" {
-  expect find_mark(letter("### ... ... .#. .#.", bottom: -1)) == Mark {
-    columns: Span { start: 0, end: 3 },
-    letter: Span { start: 1, end: 2 },
-    levels: Levels { bottom: 3, top: 4, letter_bottom: -1, letter_top: 1 },
+  drawing = letter("### ... ... .#. .#.", bottom: -1)
+  expect find_flat_mark(drawing) == Mark {
+    band: Band { columns: Span { start: 0, end: 3 }, bottom: 3, top: 4 },
+    letter: Band { columns: Span { start: 1, end: 2 }, bottom: -1, top: 1 },
   }
+
+  expect macron_of(code_of('ī'), drawing)
+    == :clear(Levels { bottom: 3, top: 4, letter_bottom: -1, letter_top: 1 })
+}
+
+fn macron_in(character: Char, text: Str) -> Macron { macron_of(code_of(character), letter(text)) }
+
+test macron_in {
+  'ä', "### ... #.# ###"   => :not_needed
+  'ā', "#.# ... #.# ###"   => :unclear
+  'ā', ""                  => :unclear
+  '\u{304}', "##"          => :combining(true)
+  '\u{304}', "#"           => :combining(false)
+  '\u{304}', "##... ....#" => :combining(false)
 }
 
 test "which characters need a macron" {

@@ -9,7 +9,7 @@
 import ./bitmap { Bitmap, first_pixels }
 import ./columns { columns_where, insert_after }
 import ./drawing { Drawing }
-import ./macron { Mark, find_macron }
+import ./macron { Mark, find_flat_mark, overshoot }
 import ./openings { find_openings }
 
 // With fewer than three, the bridges of one step could touch those of the next.
@@ -29,7 +29,7 @@ pub fn slant(regular: Drawing, rows_per_step: RowsPerStep) -> Drawing {
   upright = Drawing(advance + inset, regular.left + inset, regular.bottom, mended)
   slanted = move_rows(upright, level => lean(level, rows_per_step))
 
-  if find_macron(regular) is some(macron) { step_under_macron(slanted, macron) } else { slanted }
+  if find_flat_mark(regular) is some(mark) { step_under_macron(slanted, mark) } else { slanted }
 }
 
 // Moves each row back by its lean, so that what stood in one column does again.
@@ -125,9 +125,9 @@ fn crowds_next_glyph(pixels: Bitmap, shear: Shear, next: Int) -> Bool {
 // Moving the macron back instead could run it into a tall letter that leans in from the left.
 fn step_under_macron(take slanted: Drawing, macron: Mark) -> Drawing {
   mark = macron.measured_in(slanted) else panic("slanting moved a row up or down")
-  distance = mark.overshoot()
+  distance = overshoot(mark.band.columns, mark.letter.columns)
   if distance == 0 { return slanted }
-  var moved = move_rows(slanted, level => if level < mark.levels.bottom { distance } else { 0 })
+  var moved = move_rows(slanted, level => if level < mark.band.bottom { distance } else { 0 })
   moved.advance += distance
   moved
 }

@@ -4,7 +4,9 @@ import ./combining { Vowel, stays_above, vowel_letters }
 import ./drawing { Drawing }
 import ./face { Face, FaceFont, Family }
 import ./font { Font, Glyph, Metric, Weight, fits_in_font }
-import ./macron { combining_macron, find_macron, has_clear_macron, keeps_macron, needs_macron }
+import ./macron {
+  combining_macron, find_flat_mark, has_barred_mark, keeps_macron, macron_of, needs_macron,
+}
 import ./naming
 import ./safety { Reason, gains_only_line, harm, is_same_letter, stands_apart }
 import ./sheet
@@ -83,17 +85,20 @@ fn underlined_descent(regular: Font, weight: Weight) -> Metric {
   max(regular.descent, min(needed, i16.max_value()))
 }
 
-// A font of 8-bit codes may have a macron at any of them. One that isn't clear could be anywhere in
-// its letter's ink.
+// The first level above all of a glyph that could be a macron.
 fn macron_top(glyph: Glyph) -> Int? {
-  if glyph.is_for(combining_macron) { return glyph.drawing.top() }
-  if lacks_clear_macron(glyph) and not glyph.drawing.is_blank() { return glyph.drawing.top() }
   code = try glyph.code
-  if code <= 0xff or needs_macron(code) { find_macron(glyph.drawing)?.levels.top } else { none }
-}
+  drawing = glyph.drawing
+  match macron_of(code, drawing) {
+    :clear(levels) => levels.top
+    :combining(_) => drawing.top()
 
-fn lacks_clear_macron(glyph: Glyph) -> Bool {
-  glyph.code is some(code) and needs_macron(code) and not has_clear_macron(glyph.drawing)
+    // It could be anywhere in the letter's ink.
+    :unclear => if drawing.is_blank() { none } else { drawing.top() }
+
+    // A font of 8-bit codes may have a macron at any of them.
+    :not_needed => if code <= 0xff { find_flat_mark(drawing)?.band.top } else { none }
+  }
 }
 
 // All that's promised of a face's glyphs.
@@ -131,7 +136,7 @@ spec fn is_safely_styled(glyph: Glyph, face: Face, settings: Settings, styled: D
   opaque
 
   regular = glyph.drawing
-  if glyph.code is some(code) and needs_macron(code) and not has_clear_macron(regular) {
+  if glyph.code is some(code) and needs_macron(code) and not has_barred_mark(regular) {
     return false
   }
 
@@ -213,7 +218,10 @@ fn style_safely(glyph: Glyph, face: Face, settings: Settings, vowels: [Vowel]) -
   }
 
   regular = glyph.drawing
-  if lacks_clear_macron(glyph) { fail Reason.unclear_macron }
+  if glyph.code is some(code) and macron_of(code, regular) is :unclear {
+    fail Reason.unclear_macron
+  }
+
   if regular.advance < 0 { fail Reason.runs_backward }
   proposed = propose(regular, face, settings)
   letter = if regular.advance > 0 { proposed } else { place_mark(regular, proposed, face, vowels) }

@@ -3,21 +3,20 @@ import ./bitmap { Span }
 import ./drawing { Drawing }
 import ./face { Face, FaceFont, Family }
 import ./font { code_of }
-import ./macron {
-  Levels, combining_macron, find_macron, has_clear_macron, keeps_macron, mark_has_bar, needs_macron,
-  stands_over,
-}
+import ./macron { Macron, is_macron_of, keeps_macron, macron_of, stands_over }
 import ./safety { Reason }
 
 // A face's glyph, with what the check of a word has to know about it.
+//
+// These are worked out once, and not at each character. The proof of `check_list` needs that too,
+// and is easily lost if `is_fine` gains a call that measures a glyph. So add any such fact here,
+// and claim it in `is_letter_for`.
 pub data Letter {
   drawing: Drawing,
   regular: Drawing,
   has_ink: Bool,  // in the regular glyph, since an underline isn't part of the letter
   is_unchanged: Bool,
-  needs_macron: Bool,
-  macron_levels: Levels?,  // if it needs a macron, and has one above it with a blank row between
-  is_combining_bar: Bool,  // whether it's a combining macron whose regular glyph has a bar
+  macron: Macron,  // the regular glyph's, but unclear if this face has moved it off its vowel
 }
 
 // A face's letters by their codes.
@@ -65,17 +64,13 @@ spec fn is_letter_at(letter: Letter, code: u32, family: Family, face: Face, at: 
 fn letter_for(code: u32, regular: Drawing, drawing: Drawing, refusal: Reason?) -> Letter {
   claim is_letter_for(result, code, regular, drawing, refusal)
 
-  is_long = needs_macron(code)
-  is_clear = is_long and has_clear_macron(regular) and keeps_macron(regular, drawing)
-  Letter {
-    drawing,
-    regular,
-    has_ink: regular.pixels.ink_columns(0, regular.pixels.height) is not none,
-    is_unchanged: refusal is not none,
-    needs_macron: is_long,
-    macron_levels: if is_clear { find_macron(regular)?.levels } else { none },
-    is_combining_bar: code == code_of(combining_macron) and mark_has_bar(regular),
-  }
+  var macron = macron_of(code, regular)
+  if macron is :clear(_) and not keeps_macron(regular, drawing) { macron = :unclear }
+
+  // `is_blank` would give the same answer, but only because a drawing has no blank margin, which
+  // isn't proved. `ink_columns` is proved to find ink just if there's some.
+  has_ink = regular.pixels.ink_columns(0, regular.pixels.height) is not none
+  Letter { drawing, regular, has_ink, is_unchanged: refusal is not none, macron }
 }
 
 spec fn is_letter_for(
@@ -89,13 +84,8 @@ spec fn is_letter_for(
     and letter.regular == regular
     and letter.has_ink == regular.has_any_ink()
     and letter.is_unchanged == (refusal is not none)
-    and letter.needs_macron == needs_macron(code)
-    and (not letter.is_combining_bar or mark_has_bar(regular))
-    and if letter.macron_levels is some(levels) {
-      has_clear_macron(regular)
-        and find_macron(regular)?.levels == levels
-        and stands_over(drawing, 0, drawing, levels)
-    }
+    and is_macron_of(letter.macron, code, regular)
+    and if letter.macron is :clear(levels) { stands_over(drawing, 0, drawing, levels) }
 }
 
 pub data Placed { character: Char, letter: read Letter, pen: Int }
