@@ -3,10 +3,8 @@ import ./bold { embolden }
 import ./combining { Vowel, stays_above, vowel_letters }
 import ./drawing { Drawing }
 import ./face { Face, FaceFont, Family }
-import ./font { Font, Glyph, Metric, Weight, fits_in_font }
-import ./macron {
-  combining_macron, find_flat_mark, has_barred_mark, keeps_macron, macron_of, needs_macron,
-}
+import ./font { Font, Glyph, Weight, fits_in_font }
+import ./macron { combining_macron, has_barred_mark, keeps_macron, macron_of, needs_macron }
 import ./naming
 import ./safety { Reason, gains_only_line, harm, is_same_letter, stands_apart }
 import ./sheet
@@ -23,7 +21,7 @@ pub fn derive_family(regular: Font, settings: Settings) -> Family fails sheet.To
   Family { fonts: Face.all.map(face => derive(regular, face, settings)) }
 }
 
-fn derive(regular: Font, face: Face, settings: Settings) -> FaceFont fails sheet.TooLarge {
+pub fn derive(regular: Font, face: Face, settings: Settings) -> FaceFont fails sheet.TooLarge {
   claim if succeeds {
     result.face == face and is_fairly_derived(regular, settings, result)
   }
@@ -64,41 +62,13 @@ fn derive(regular: Font, face: Face, settings: Settings) -> FaceFont fails sheet
     refusals.push(refusal)
   }
 
-  descent = if face is :underlined {
-    underlined_descent(regular, settings.weight)
-  } else {
-    regular.descent
+  var font = Font { ..regular, glyphs }
+  if face is :underlined {
+    font.descent = underline.descent_for(regular, settings.weight)
   }
 
-  var font = Font { ..regular, descent, glyphs }
   naming.rename(edit font, face)
   FaceFont { face, font, refusals }
-}
-
-// Leaves a blank row between an underline and the next line of text, whose macrons may stand above
-// the ascent.
-fn underlined_descent(regular: Font, weight: Weight) -> Metric {
-  top = max(regular.ascent, regular.glyphs.filter_map(macron_top).max() else regular.ascent)
-  needed = underline.depth_needed(weight) + top - regular.ascent
-
-  // Only a font with a negative ascent can need more than BDF holds.
-  max(regular.descent, min(needed, i16.max_value()))
-}
-
-// The first level above all of a glyph that could be a macron.
-fn macron_top(glyph: Glyph) -> Int? {
-  code = try glyph.code
-  drawing = glyph.drawing
-  match macron_of(code, drawing) {
-    :clear(levels) => levels.top
-    :combining(_) => drawing.top()
-
-    // It could be anywhere in the letter's ink.
-    :unclear => if drawing.is_blank() { none } else { drawing.top() }
-
-    // A font of 8-bit codes may have a macron at any of them.
-    :not_needed => if code <= 0xff { find_flat_mark(drawing)?.band.top } else { none }
-  }
 }
 
 // All that's promised of a face's glyphs.

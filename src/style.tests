@@ -1,7 +1,6 @@
 import ./bdf_reader { read_font }
 import ./pictures {
-  example_file, font_of, has_ink, inked_columns, letter, long_vowel, noise, picture, plotted,
-  spaced, styled_faces,
+  example_file, font_of, has_ink, inked_columns, letter, long_vowel, picture, plotted, styled_faces,
 }
 import ./plain_shape { expect_same_shape }
 
@@ -47,12 +46,6 @@ test "a glyph that can't be styled safely is left unchanged, with the reason" {
   derived = derive(regular, each(styled_faces), Settings {})
   expect derived.font.glyphs == regular.glyphs
   expect derived.refusals == [:unclear_macron, :unclear_macron, :runs_backward, :too_large]
-}
-
-test "an underlined font leaves a blank row above the next line of text" {
-  regular = Font { ..read_font(example_file), descent: 2 }
-  expect derive(regular, :underlined, Settings {}).font.descent == 3
-  expect derive(regular, :bold, Settings {}).font.descent == 2
 }
 
 test "a combining macron has no advance, and stays above each round vowel" {
@@ -138,58 +131,4 @@ test "a bar stays above its vowel when the dots under it are wider" {
 test "a vowel whose macron touches it is listed, though its dots stand clear" {
   regular = font_of([('ṻ', letter(".#.#. ..... .###. #...# #...# #...# #...# .####"))])
   expect derive(regular, each(styled_faces), Settings {}).refusals == [:unclear_macron]
-}
-
-test "an underline stays clear of a macron in the next line that stands above the ascent" {
-  regular = Font { ..read_font(example_file), ascent: 9 }  // The macron of Ā is in the tenth row.
-  expect derive(regular, :underlined, Settings {}).font.descent == 4
-}
-
-// Expects a blank row between an underline and what's at some level in the next line of text.
-fn expect_room_above(level: Int, glyph: (Char, Drawing), ascent: i8, descent: i8) {
-  regular = Font { ..font_of([(' ', Drawing.blank(3)), glyph]), ascent, descent }
-  font = derive(regular, :underlined, Settings { weight: each(1, 2, 3) }).font
-  line_bottom = font.glyphs[0].drawing.bottom
-  blank_rows = line_bottom - (level - font.ascent - font.descent) - 1
-  expect font.ascent == ascent and font.descent >= descent and blank_rows >= 1
-
-  // The lines are no further apart than they have to be.
-  expect font.descent == descent or blank_rows == 1 or -font.descent == line_bottom - 1
-}
-
-// Older fonts have their long vowels at codes such as that of ä. No style takes the second ā.
-test "the next line's macrons never touch an underline" (seed: u32, ascent: i8, descent: i8) {
-  drawn = long_vowel(seed)
-  bar = Drawing(0, -3, drawn.macron_level, picture("###"))
-  glyph = each(
-    ('ā', drawn.drawing),
-    ('ā', drawn.drawing.moved(0, advance: -1)),
-    ('ä', drawn.drawing),
-    (combining_macron, bar),
-  )
-
-  expect_room_above(drawn.macron_level, glyph, ascent, descent)
-}
-
-// Its macron may touch it, stand beside it or have no bar, so any of its ink could be the macron.
-test "a letter with no clear macron never touches the underline above" (
-  seed: u32,
-  bottom: i8,
-  ascent: i8,
-  descent: i8,
-) {
-  drawn = long_vowel(seed)
-  link = Drawing(0, 0, 0, plotted(1, drawn.macron_level, (_, _) => true))
-  dots_and_speck = picture("#.. ... #.# ... ### ###")
-  pixels = each(drawn.drawing.overlaid(link).pixels, dots_and_speck, noise(seed))
-  glyph = (each('Ā', 'ǖ'), spaced(pixels, bottom))
-  is_listed = derive(font_of([glyph]), :underlined, Settings {}).refusals == [:unclear_macron]
-  if is_listed and not glyph.1.is_blank() {
-    expect_room_above(glyph.1.top() - 1, glyph, ascent, descent)
-  }
-}
-
-test "a long vowel with no ink needs no room above it" {
-  regular = Font { ..font_of([('ā', Drawing.blank(6))]), ascent: -5, descent: 0 }
-  expect derive(regular, :underlined, Settings {}).font.descent == 3
 }

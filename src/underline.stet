@@ -1,17 +1,41 @@
-// Draws the part of an underline that belongs to one glyph.
+// Draws the part of an underline that belongs to one glyph, and leaves room for it under a font.
 //
 // The line keeps a blank pixel between itself and all ink. It breaks once, from the left of a
 // descender to its right, so that no speck is left inside the tail of a g.
 import ./bitmap { Bitmap, Span }
 import ./drawing { Drawing }
-import ./font { Weight }
+import ./font { Font, Glyph, Metric, Weight }
+import ./macron { find_flat_mark, macron_of }
 
 // The line starts under one blank row.
 const line_top = -1
 
-// How far below the baseline a font has to reach. It includes a blank row under the line, which
-// would otherwise swallow the macrons of capitals in the next line of text.
-pub fn depth_needed(thickness: Weight) -> Int { thickness - line_top + 1 }
+// The underlined font's descent. It leaves a blank row under the line, which would otherwise
+// swallow the macrons in the next line of text. Those may stand above the ascent.
+pub fn descent_for(regular: Font, thickness: Weight) -> Metric {
+  line_depth = thickness - line_top
+  top = max(regular.ascent, regular.glyphs.filter_map(macron_top).max() else regular.ascent)
+  needed = line_depth + 1 + top - regular.ascent
+
+  // Only a font with a negative ascent can need more than BDF holds.
+  max(regular.descent, min(needed, i16.max_value()))
+}
+
+// The first level above all of a glyph that could be a macron.
+fn macron_top(glyph: Glyph) -> Int? {
+  code = try glyph.code
+  drawing = glyph.drawing
+  match macron_of(code, drawing) {
+    :clear(levels) => levels.top
+    :combining(_) => drawing.top()
+
+    // It could be anywhere in the letter's ink.
+    :unclear => if drawing.is_blank() { none } else { drawing.top() }
+
+    // A font of 8-bit codes may have a macron at any of them.
+    :not_needed => if code <= 0xff { find_flat_mark(drawing)?.band.top } else { none }
+  }
+}
 
 // The columns of the ink that's on the line, or a pixel above or below it.
 pub fn descender(letter: Drawing, thickness: Weight) -> Span? {
