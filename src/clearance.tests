@@ -1,8 +1,9 @@
+import ./derive { derive_family }
 import ./drawing { Drawing }
 import ./face { Face }
 import ./font { Font }
 import ./pictures { font_of, letter, numbered, picture, picture_text }
-import ./style { Settings, derive_family }
+import ./style { Settings }
 import ./typeset { alphabet_of, set_word }
 
 const vowel = letter("### #.# ###")

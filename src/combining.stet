@@ -17,6 +17,15 @@ pub fn place_macron(regular: Drawing, styled: Drawing, vowels: [Vowel]) -> Drawi
     any nudge in -2..=2 { placed == styled.moved(nudge, advance: 0) }
   }
 
+  // It only moves sideways, and so never onto an underline.
+  claim if result is some(placed) {
+    every x: Int {
+      every level: Int {
+        if placed.is_ink(x, level) { styled.row_has_ink(level) }
+      }
+    }
+  }
+
   for nudge in [0, -1, 1, -2, 2] {
     placed = styled.moved(nudge, advance: 0)
     if vowels.all(vowel => stays_above(vowel, regular, placed)) { return placed }

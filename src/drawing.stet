@@ -69,6 +69,10 @@ pub spec fn Drawing.has_any_ink(self) -> Bool {
   any x in 0..@pixels.width { @pixels.column_has_ink(x, 0, @pixels.height) }
 }
 
+pub spec fn Drawing.row_has_ink(self, level: Int) -> Bool {
+  any x in 0..@pixels.width { @pixels.is_ink(x, @bottom + @pixels.height - 1 - level) }
+}
+
 pub spec fn Drawing.column_has_ink(self, x: Int, bottom: Int, top: Int) -> Bool {
   any level in bottom..top { @is_ink(x, level) }
 }
@@ -81,6 +85,10 @@ pub fn Drawing.ink_columns(self, bottom: Int, top: Int) -> Span? {
 
   claim if result is some(span) {
     @column_has_ink(span.start, bottom, top) and @column_has_ink(span.end - 1, bottom, top)
+  }
+
+  claim if result is none {
+    every level in bottom..top { not @row_has_ink(level) }
   }
 
   columns = try @pixels.ink_columns(@top() - top, @top() - bottom)

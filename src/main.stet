@@ -9,14 +9,16 @@ import system
 import ./bdf_reader { Damaged, read_font }
 import ./bdf_writer
 import ./borrow { Loan, find_loans, with_loans }
+import ./derive { derive_family }
 import ./face { FaceFont, Family }
 import ./font { Font, Scale, Weight }
 import ./packed
 import ./png
 import ./report
 import ./sheet
+import ./sheet_limit
 import ./slant { RowsPerStep }
-import ./style { Settings, derive_family }
+import ./style { Settings }
 import ./subset { cut_down }
 import ./word_check { Checked, Width, check_list }
 import ./word_list { BadLine, Word, WordList, read_list }
@@ -263,7 +265,7 @@ fn main() -> u8 {
       }
       WouldReplaceInput(clash) =>
         complain(2, "{clash.output_name} would replace {clash.description}")
-      sheet.TooLarge(_) | png.TooLarge(_) =>
+      sheet_limit.TooLarge(_) | png.TooLarge(_) =>
         complain(2, "the proof sheet is too large at this zoom")
       io.Error(error) => complain(2, error.unquoted())
     }

@@ -4,6 +4,7 @@ import ./bitmap { Bitmap, Span }
 import ./drawing { Drawing }
 import ./face { Family }
 import ./font { Font, Scale }
+import ./sheet_limit { TooLarge, max_pixels }
 import ./word_check { Checked }
 
 pub const usual_text = "keke kēkē, mana māna, tara tāra. Ngā tūī, ngā pōpoko. ĀĒĪŌŪ"
@@ -17,10 +18,6 @@ const glyph_gap = 7
 const frame_gap = 2
 
 const reported_words_shown = 20  // in each face
-
-pub const max_pixels = 4_000_000_000  // once it's zoomed
-
-pub data TooLarge {}
 
 // A character that the font lacks is shown as an empty box.
 const missing_glyph = Drawing(6, 1, 0, box(4, 7))

@@ -1,8 +1,9 @@
 import ./bdf_reader { read_font }
+import ./derive { derive_family }
 import ./font { Glyph }
 import ./pictures { example_file, letter, picture_text }
 import ./plain_shape { pieces_and_holes }
-import ./style { Settings, derive_family }
+import ./style { Settings }
 import ./word_check { check_list }
 import ./word_list { read_list }
 

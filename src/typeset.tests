@@ -1,5 +1,6 @@
+import ./derive { derive_family }
 import ./pictures { font_of, letter, picture }
-import ./style { Settings, derive_family }
+import ./style { Settings }
 
 fn width(spelling: Str) -> Int {
   font = font_of([

@@ -121,6 +121,11 @@ pub spec fn leaves_room_for_lines(letter: Drawing, thickness: Int) -> Bool {
   }
 }
 
+// Such a glyph leaves room for lines wherever it's moved to.
+pub spec fn has_no_ink_near_line(letter: Drawing, thickness: Int) -> Bool {
+  every level in line_top - thickness - 1..line_top + 1 { not letter.row_has_ink(level) }
+}
+
 // The line of a glyph that's anywhere before a letter, or anywhere after it, doesn't touch it.
 pub proof fn other_lines_stay_clear(
   letter: Drawing,

@@ -1,9 +1,10 @@
 import ./bdf_reader { read_font }
+import ./derive { derive }
 import ./macron { combining_macron }
 import ./pictures {
   example_file, font_of, has_ink, letter, long_vowel, noise, picture, plotted, spaced,
 }
-import ./style { Settings, derive }
+import ./style { Settings }
 
 fn underlined(regular: Drawing, thickness: Weight = 1) -> Drawing {
   roomy = make_room(regular, thickness)

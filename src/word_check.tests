@@ -1,8 +1,9 @@
 import random
+import ./derive { derive_family }
 import ./drawing { Drawing }
 import ./pictures { font_of, letter, picture }
 import ./plain_words { plain_problems, random_font, random_word }
-import ./style { Settings, derive_family }
+import ./style { Settings }
 import ./word_list { read_list }
 
 fn problems_in(regular: Font, face: Face, spelling: Str, limit: Width? = none) -> List<Problem> {

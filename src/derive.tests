@@ -1,4 +1,5 @@
 import ./bdf_reader { read_font }
+import ./drawing { Drawing }
 import ./pictures {
   example_file, font_of, has_ink, inked_columns, letter, long_vowel, picture, plotted, styled_faces,
 }
