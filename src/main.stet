@@ -184,7 +184,11 @@ fn outputs_for(
   }
 
   // This comes first, since it may be refused.
-  page = sheet.draw(family, options.text else sheet.usual_text, checks, options.zoom)
+  page = sheet.draw(family, checks, sheet.Settings {
+    text: options.text else sheet.usual_text,
+    zoom: options.zoom,
+  })
+
   var outputs = List<Output>()
   for face_font in family.fonts {
     FaceFont { face, font, .. } = face_font
@@ -265,8 +269,7 @@ fn main() -> u8 {
       }
       WouldReplaceInput(clash) =>
         complain(2, "{clash.output_name} would replace {clash.description}")
-      sheet_limit.TooLarge(_) | png.TooLarge(_) =>
-        complain(2, "the proof sheet is too large at this zoom")
+      sheet_limit.TooLarge(_) => complain(2, "the proof sheet is too large at this zoom")
       io.Error(error) => complain(2, error.unquoted())
     }
   }

@@ -34,7 +34,8 @@ test "the options reach the fonts and the proof sheet" with scenarios {
   with_tool(() => {
     expect run_command("kupu.bdf out -w 2 -s 3 -z 1 -t 'kia ora'").exit_code == 0
     family = derive_family(read_font(example_file), Settings { weight: 2, rows_per_step: 3 })
-    expect saved("out/proof.png") == png.encode(sheet.draw(family, "kia ora"), 1)
+    page = sheet.draw(family, [], sheet.Settings { text: "kia ora", zoom: 1 })
+    expect saved("out/proof.png") == png.encode(page, 1)
   })
 }
 

@@ -5,17 +5,15 @@ import ./font { Scale }
 
 const signature: List<u8> = [0x89, 'P', 'N', 'G', '\r', '\n', 0x1a, '\n']
 const paper_and_ink: List<u8> = [0xff, 0xff, 0xff, 0, 0, 0]
-const max_side = 0x7fff_ffff
+pub const max_side = 0x7fff_ffff
 const max_block_size = 0xffff
 const max_chunk_size = 1 << 20
 
-pub type TooLarge {}
-
 // Draws each pixel as a square of `zoom` by `zoom`.
-pub fn encode(picture: Bitmap, zoom: Scale) -> List<u8> fails TooLarge {
+pub fn encode(picture: Bitmap, zoom: Scale) -> List<u8> {
   require picture.width > 0, picture.height > 0
+  proved require max(picture.width, picture.height) * zoom <= max_side
 
-  if max(picture.width, picture.height) > max_side / zoom { fail TooLarge {} }
   var header = List<u8>()
   header.put_be32(u32(picture.width * zoom))
   header.put_be32(u32(picture.height * zoom))

@@ -16,5 +16,3 @@ test "a long stream is cut into blocks, and only the last says that it's the las
   expect codec.hex(stream[7 + 65_535..12 + 65_535]) == "0171118eee"
   expect codec.hex(stream[12 + 70_000..]) == "2a286e81"
 }
-
-expect encode(Bitmap.blank(70_000, 1), 32767) fails TooLarge {}

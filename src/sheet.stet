@@ -4,6 +4,7 @@ import ./bitmap { Bitmap, Span }
 import ./drawing { Drawing }
 import ./face { Family }
 import ./font { Font, Scale }
+import ./png
 import ./sheet_limit { TooLarge, max_pixels }
 import ./word_check { Checked }
 
@@ -26,12 +27,20 @@ const missing_glyph = Drawing(6, 1, 0, box(4, 7))
 type Placed { drawing: read Drawing, pen: Int }
 type Line = List<Placed>
 
-// Draws the sheet at its own size, unless it would be too large at the zoom.
-pub fn draw(family: Family, text: Str, checks: [Checked] = [], zoom: Scale = 1) -> Bitmap
-    fails TooLarge {
-  claim if succeeds { (result.width * zoom) * (result.height * zoom) <= max_pixels }
+pub data Settings { text: Str, zoom: Scale }
 
-  sample = family.fonts.flat_map(face_font => text_lines(face_font.font, text))
+// Draws the sheet at its own size, unless it would be too large at the zoom.
+pub fn draw(family: Family, checks: [Checked], settings: Settings) -> Bitmap fails TooLarge {
+  claim if succeeds {
+    (result.width * settings.zoom) * (result.height * settings.zoom) <= max_pixels
+  }
+
+  // That limit also keeps each side within what a PNG can hold.
+  claim if succeeds {
+    max(result.width, result.height) * settings.zoom <= png.max_side
+  }
+
+  sample = family.fonts.flat_map(face_font => text_lines(face_font.font, settings.text))
   var blocks: List<Block> = [Block(sample)]
   columns = chart_columns(family)
   var next = 0
@@ -43,7 +52,7 @@ pub fn draw(family: Family, text: Str, checks: [Checked] = [], zoom: Scale = 1) 
     blocks.push(Block(shown.flat_map(reported => word_lines(checked.font, reported.word.spelling))))
   }
 
-  stack(blocks, zoom)
+  stack(blocks, settings.zoom)
 }
 
 // Each word has a line of its own, so that it's seen alone, as it was checked.
@@ -181,6 +190,9 @@ fn Block.pixels(self) -> Bitmap {
 // Puts the blocks one below another, with a rule between them.
 fn stack(blocks: [Block], zoom: Scale) -> Bitmap fails TooLarge {
   claim if succeeds { (result.width * zoom) * (result.height * zoom) <= max_pixels }
+  claim if succeeds and not blocks.is_empty() {
+    max(result.width, result.height) * zoom <= png.max_side
+  }
 
   var width = usual_width
   for block in blocks { width = max(width, block.width) }
@@ -201,6 +213,7 @@ fn stack(blocks: [Block], zoom: Scale) -> Bitmap fails TooLarge {
 fn blank_page(width: Size, height: Size, zoom: Scale) -> Bitmap fails TooLarge {
   require width > 0
   claim succeeds == ((width * zoom) * (height * zoom) <= max_pixels)
+  claim if succeeds and min(width, height) >= 2 { max(width, height) * zoom <= png.max_side }
 
   // This divides, since the product could overflow.
   if height > max_pixels / (zoom * zoom) / width { fail TooLarge {} }

@@ -3,9 +3,11 @@ import ./derive { derive_family }
 import ./font { Glyph }
 import ./pictures { example_file, letter, picture_text }
 import ./plain_shape { pieces_and_holes }
-import ./style { Settings }
+import ./style
 import ./word_check { check_list }
 import ./word_list { read_list }
+
+const no_text = Settings { text: "", zoom: 1 }
 
 test "text is set by each glyph's advance, with a box for one that's missing" {
   block = Block(text_lines(read_font(example_file), "ī.7")).pixels()
@@ -22,29 +24,29 @@ test "a glyph that was left unchanged is framed" {
   cramped = Glyph { name: "imacron", code: 0x12b, drawing: letter("### .#. .#.") }
   regular = Font { ..read_font(example_file), glyphs: [cramped] }
   var next = 0
-  lines = chart_lines(chart_columns(derive_family(regular, Settings {})), edit next)
+  lines = chart_lines(chart_columns(derive_family(regular, style.Settings {})), edit next)
   expect lines.map(line => pieces_and_holes(line[0].drawing.pixels))
     == [(1, 0), (2, 1), (2, 1), (2, 1)]
 }
 
 test "the sheet shows each glyph in each face once, and none touches another" {
-  family = derive_family(read_font(example_file), Settings {})
+  family = derive_family(read_font(example_file), style.Settings {})
   var pieces = 0
   for face_font in family.fonts {
     pieces += face_font.font.glyphs.sum(glyph => pieces_and_holes(glyph.drawing.pixels).0)
   }
 
   rules = 3
-  expect pieces_and_holes(draw(family, "")).0 == pieces + rules
+  expect pieces_and_holes(draw(family, [], no_text)).0 == pieces + rules
 }
 
 test "the sheet ends with each face's first 20 reported words, set in that face" {
-  family = derive_family(read_font(example_file), Settings {})
+  family = derive_family(read_font(example_file), style.Settings {})
   long_words = List.filled_by(21, count => "kākā{"i".repeat(count)}")
   list = "underlined\tp7\nbold\tā {long_words.join(" ")}\nslanted\tā"
-  page = draw(family, "", check_list(family, read_list(list), 12))
+  page = draw(family, check_list(family, read_list(list), 12), no_text)
 
-  usual = draw(family, "")
+  usual = draw(family, [], no_text)
   ending = stack(
     [
       Block(long_words[..20].flat_map(word => text_lines(family.in_face(:bold).font, word))),
