@@ -6,22 +6,20 @@
 import cli
 import io
 import system
-import ./bdf_reader { Damaged, read_font }
+import ./bdf_reader { read_font }
 import ./bdf_writer
 import ./borrow { Loan, find_loans, with_loans }
 import ./derive { derive_family }
 import ./face { FaceFont, Family }
 import ./font { Font, Scale, Weight }
-import ./packed
-import ./png
+import ./outputs { Output, outputs_for, pack }
 import ./report
 import ./sheet
 import ./sheet_limit
 import ./slant { RowsPerStep }
-import ./style { Settings }
-import ./subset { cut_down }
+import ./style
 import ./word_check { Checked, Width, check_list }
-import ./word_list { BadLine, Word, WordList, read_list }
+import ./word_list { WordList, read_list }
 
 // Derives bold, slanted and underlined fonts from a regular BDF font, keeping its macrons clear.
 data Options {
@@ -49,11 +47,31 @@ Options is cli.Cli {
   width as "--width N"
 }
 
+fn Options.style_settings(self) -> style.Settings {
+  style.Settings { weight: @weight, rows_per_step: @slant }
+}
+
+fn Options.sheet_settings(self) -> sheet.Settings {
+  sheet.Settings { text: @text else sheet.usual_text, zoom: @zoom }
+}
+
 data Input { path: Path, description: Text }
 
-type WouldReplaceInput { output_name: Text, description: Text }
+fn Options.inputs(self) -> List<Input> {
+  claim result.any(input => input.path == @font.path())
+  claim if @words is some(list) { result.any(input => input.path == list.path()) }
 
-data Output { name: Text, contents: List<u8> }
+  var inputs: List<Input> = [Input { path: @font.path(), description: "the regular font" }]
+  if @words is some(list) {
+    inputs.push(Input { path: list.path(), description: "the word list" })
+  }
+
+  inputs
+}
+
+type DamagedInput { file: cli.File, line_number: Int, message: Text }
+
+type WouldReplaceInput { output_name: Text, description: Text }
 
 // Nothing is saved at a path that leads to a file that was read, and no file changes another way.
 claim before io.save(path, _, _) {
@@ -63,33 +81,58 @@ claim before io.save(path, _, _) {
 claim never uses files except [files.read, io.make_folders, io.save]
 
 // Returns whether every word is fine.
-fn run(font_path: Path, list_path: Path?, folder: Path, options: Options) -> Bool {
+fn run(options: Options) -> Bool {
   claim if succeeds {
-    any io.read(from, _) returned file {
-      from == font_path and read_font(file) succeeds and any read_words(words_from) returned list {
-        loans = loans_for(read_font(file), list, options)
-        regular = with_loans(read_font(file), loans)
-        words_from == list_path
-          and derive_family(regular, options.settings()) succeeds
-          and is_published(
-            derive_family(regular, options.settings()),
-            loans,
-            list,
-            folder,
-            options,
-            result,
-          )
+    any read_regular(font_file) returned own {
+      any read_words(list_file) returned list {
+        loans = loans_for(own, list, options)
+        regular = with_loans(own, loans)
+        font_file == options.font
+          and list_file == options.words
+          and (not options.borrow or is_printed(report.describe_loans(loans)))
+          and derive_family(regular, options.style_settings()) succeeds
+          and is_published(derive_family(regular, options.style_settings()), list, options, result)
       }
     }
   }
 
-  own = read_font(io.read(font_path))
-  list = read_words(list_path)
+  own = read_regular(options.font)
+  list = read_words(options.words)
   loans = loans_for(own, list, options)
-  var inputs: List<Input> = [Input { path: font_path, description: "the regular font" }]
-  if list_path is some(path) { inputs.push(Input { path, description: "the word list" }) }
-  family = derive_family(with_loans(own, loans), options.settings())
-  publish(family, loans, list, inputs, folder, options)
+  family = derive_family(with_loans(own, loans), options.style_settings())
+  checks = check_list(family, list, options.width)
+  proof_sheet = sheet.as_png(family, checks, options.sheet_settings())
+  save_all(outputs_for(family, list, proof_sheet), options.folder.path(), options.inputs())
+  if options.borrow { io.write_stdout(report.describe_loans(loans)) }
+  print_report(family, checks)
+  checks.all(checked => checked.reported.is_empty())
+}
+
+fn read_regular(file: cli.File) -> Font {
+  claim before io.read(from, _) { from == file.path() }
+  claim if succeeds {
+    any io.read(from, _) returned bytes {
+      from == file.path() and identical(result, read_font(bytes))
+    }
+  }
+
+  bytes = io.read(file.path())
+  read_font(bytes) catch damage {
+    fail DamagedInput { file, line_number: damage.line_number, message: damage.problem.message }
+  }
+}
+
+fn read_words(list_file: cli.File?) -> WordList {
+  claim before io.read(from, _) { list_file is some(file) and from == file.path() }
+  claim if succeeds and list_file is some(file) {
+    any io.read(from, _) returned bytes { from == file.path() and result == read_list(bytes) }
+  }
+
+  file = list_file else return WordList.empty()
+  bytes = io.read(file.path())
+  read_list(bytes) catch bad {
+    fail DamagedInput { file, line_number: bad.line_number, message: bad.mistake.message }
+  }
 }
 
 fn loans_for(own: Font, list: WordList, options: Options) -> List<Loan> {
@@ -98,52 +141,34 @@ fn loans_for(own: Font, list: WordList, options: Options) -> List<Loan> {
   if options.borrow { find_loans(own, list) } else { [] }
 }
 
-fn read_words(list_path: Path?) -> WordList {
-  claim if succeeds and list_path is some(path) {
-    any io.read(from, _) returned file { from == path and result == read_list(file) }
+fn print_report(family: Family, checks: [Checked]) {
+  claim if succeeds {
+    every face_font in family.fonts {
+      if face_font.face.is_styled { is_printed(report.describe(face_font)) }
+    } and every checked in checks { is_printed(report.describe_words(checked)) }
   }
 
-  if list_path is some(path) { read_list(io.read(path)) } else { WordList.empty() }
-}
-
-fn publish(
-  family: Family,
-  loans: [Loan],
-  list: WordList,
-  inputs: [Input],
-  folder: Path,
-  options: Options,
-) -> Bool {
-  claim if succeeds { is_published(family, loans, list, folder, options, result) }
-
-  checks = check_list(family, list, options.width)
-  save_all(outputs_for(family, list, checks, options), folder, inputs)
-  if options.borrow { io.write_stdout(report.describe_loans(loans)) }
   for face_font in family.fonts {
     if face_font.face.is_styled { io.write_stdout(report.describe(face_font)) }
   }
 
   for checked in checks { io.write_stdout(report.describe_words(checked)) }
-  checks.all(checked => checked.reported.is_empty())
 }
 
-// Each face has been packed. Each styled one has been saved as BDF too, and its unchanged glyphs
-// have been listed. So have the glyphs that were borrowed, and the words that were reported.
+// Each face has been published, and the words that were reported have been listed.
 spec fn is_published(
   family: Family,
-  loans: [Loan],
   list: WordList,
-  folder: Path,
   options: Options,
   are_words_fine: Bool,
 ) -> Bool {
   checks = check_list(family, list, options.width)
-  every face_font in family.fonts { is_face_published(face_font, list, folder) }
-    and (not options.borrow or is_printed(report.describe_loans(loans)))
+  every face_font in family.fonts { is_face_published(face_font, list, options.folder.path()) }
     and every checked in checks { is_printed(report.describe_words(checked)) }
     and are_words_fine == checks.all(checked => checked.reported.is_empty())
 }
 
+// A face has been packed. A styled one has been saved as BDF too, and its unchanged glyphs listed.
 spec fn is_face_published(face_font: FaceFont, list: WordList, folder: Path) -> Bool {
   FaceFont { face, font, .. } = face_font
   is_saved(folder, "{face.name}.pkf", pack(font, list.words(face)))
@@ -159,53 +184,6 @@ spec fn is_printed(wanted: Str) -> Bool {
 
 spec fn is_saved(folder: Path, name: Str, contents: [u8]) -> Bool {
   any io.save(path, saved, _) returned _ { path == path_in(folder, name) and saved == contents }
-}
-
-fn Options.settings(self) -> Settings { Settings { weight: @weight, rows_per_step: @slant } }
-
-fn outputs_for(
-  family: Family,
-  list: WordList,
-  checks: [Checked],
-  options: Options,
-) -> List<Output> {
-  claim if succeeds {
-    every face_font in family.fonts {
-      FaceFont { face, font, .. } = face_font
-      result.has(Output { name: "{face.name}.pkf", contents: pack(font, list.words(face)) })
-        and if face.is_styled {
-          result.has(Output { name: "{face.name}.bdf", contents: bdf_writer.write_font(font) })
-        }
-    }
-  }
-
-  claim before png.encode(picture, zoom) {
-    (picture.width * zoom) * (picture.height * zoom) <= 4_000_000_000
-  }
-
-  // This comes first, since it may be refused.
-  page = sheet.draw(family, checks, sheet.Settings {
-    text: options.text else sheet.usual_text,
-    zoom: options.zoom,
-  })
-
-  var outputs = List<Output>()
-  for face_font in family.fonts {
-    FaceFont { face, font, .. } = face_font
-    if face.is_styled {
-      outputs.push(Output { name: "{face.name}.bdf", contents: bdf_writer.write_font(font) })
-    }
-
-    outputs.push(Output { name: "{face.name}.pkf", contents: pack(font, list.words(face)) })
-  }
-
-  outputs.push(Output { name: "proof.png", contents: png.encode(page, options.zoom) })
-  outputs
-}
-
-// A face that's given no words keeps all of its glyphs.
-fn pack(font: Font, words: [Word]) -> List<u8> {
-  if words.is_empty() { packed.write_font(font) } else { packed.write_font(cut_down(font, words)) }
 }
 
 fn save_all(outputs: [Output], folder: Path, inputs: [Input]) {
@@ -258,15 +236,9 @@ fn main() -> u8 {
   claim if result == 3 { run returned false or cli.report called }
 
   options = read_options() catch e { return cli.report(e) }
-  list_path = options.words?.path()
-  are_words_fine = run(options.font.path(), list_path, options.folder.path(), options) catch e {
+  are_words_fine = run(options) catch e {
     return match e {
-      Damaged(damage) =>
-        complain(1, "{options.font}:{damage.line_number}: {damage.problem.message}")
-      BadLine(bad) => {
-        list = options.words else panic("no list was read")
-        complain(1, "{list}:{bad.line_number}: {bad.mistake.message}")
-      }
+      DamagedInput(input) => complain(1, "{input.file}:{input.line_number}: {input.message}")
       WouldReplaceInput(clash) =>
         complain(2, "{clash.output_name} would replace {clash.description}")
       sheet_limit.TooLarge(_) => complain(2, "the proof sheet is too large at this zoom")

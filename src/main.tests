@@ -5,7 +5,10 @@ import server/scenarios {
 import ./drawing { Drawing }
 import ./face { Face }
 import ./font { Glyph }
+import ./packed
 import ./pictures { example_file, font_of, letter, noise, picture, styled_faces }
+import ./png
+import ./style { Settings }
 
 fn with_tool(scene: fn()) {
   scenarios.run(main, autostart: false, files: [("kupu.bdf", example_file)], scene)

@@ -29,6 +29,14 @@ type Line = List<Placed>
 
 pub data Settings { text: Str, zoom: Scale }
 
+pub fn as_png(family: Family, checks: [Checked], settings: Settings) -> List<u8> fails TooLarge {
+  claim before png.encode(picture, zoom) {
+    (picture.width * zoom) * (picture.height * zoom) <= 4_000_000_000
+  }
+
+  png.encode(draw(family, checks, settings), settings.zoom)
+}
+
 // Draws the sheet at its own size, unless it would be too large at the zoom.
 pub fn draw(family: Family, checks: [Checked], settings: Settings) -> Bitmap fails TooLarge {
   claim if succeeds {
