@@ -6,7 +6,7 @@ import ./drawing { Drawing }
 import ./face { Face }
 import ./font { Glyph }
 import ./packed
-import ./pictures { example_file, font_of, letter, noise, picture, styled_faces }
+import ./pictures { example_file, font_of, letter, noisy_font, picture, styled_faces }
 import ./png
 import ./style { Settings }
 
@@ -79,14 +79,10 @@ const few_codes: List<u32?> = [none, 0x61, 0x101, 0x304]
 
 test "a saved font has every glyph, and the ones that are listed are unchanged" (seed: u32)
     with scenarios {
-  glyphs = List.filled_by(12, index => {
-    own_seed = seed +% u32(index)
-    drawing = Drawing(Int(own_seed % 7) - 1, -1, -3, noise(own_seed))
-    Glyph { name: "glyph{index}".bytes, code: few_codes[index % 4], drawing }
-  })
-
+  regular = noisy_font(List.filled_by(12, index => few_codes[index % 4]), seed)
+  glyphs = regular.glyphs
   with_tool(() => {
-    write_file("noise.bdf", bdf_writer.write_font(Font { ..read_font(example_file), glyphs }))
+    write_file("noise.bdf", bdf_writer.write_font(regular))
     result = run_command("noise.bdf out -z 1")
     expect result.exit_code == 0
     for face in styled_faces {
@@ -108,36 +104,44 @@ test "a saved font has every glyph, and the ones that are listed are unchanged" 
 }
 
 test "the regular font is never written over" with scenarios {
-  name = each("regular.pkf", "bold.bdf", "slanted.pkf", "underlined.bdf", "proof.png")
+  name = each(output_names.words().list())
+  (path, folder) = each(("{name}", "."), ("out/{name}", "out"))
   with_tool(() => {
-    write_file(name, example_file)
-    expect run_command("{name} .")
-      == CommandResult { exit_code: 2, stderr: "macrons: {name} would replace the regular font\n" }
-
-    expect saved(name) == example_file
+    write_file(path, example_file)
+    expect_refused("{path} {folder}", 2, "{name} would replace the regular font", folder)
   })
 }
 
-test "mistakes are reported, and nothing is saved" with scenarios {
+test "a font that's cut short or missing is refused" with scenarios {
   with_tool(() => {
     write_file("short.bdf", "STARTFONT 2.1\nFONT short\n")
-    expect run_command("short.bdf out") == CommandResult {
-      exit_code: 1,
-      stderr: "macrons: short.bdf:2: the file ends before ENDFONT\n",
-    }
-
-    expect run_command("lost.bdf out")
-      == CommandResult { exit_code: 2, stderr: "macrons: lost.bdf: no such file or folder\n" }
-    expect run_command("kupu.bdf out --weight 0").exit_code == 2
-    expect run_command("kupu.bdf out --slant 2").exit_code == 2
-    expect read_file_bytes("out/bold.bdf") is none
+    expect_refused("short.bdf out", 1, "short.bdf:2: the file ends before ENDFONT")
+    expect_refused("lost.bdf out", 2, "lost.bdf: no such file or folder")
   })
 }
 
-// Expects a run to exit with 2 and a message, and to save nothing in "out".
-fn expect_refused(command: Str, message: Str) {
-  expect run_command(command) == CommandResult { exit_code: 2, stderr: "macrons: {message}\n" }
-  expect output_names.words().all(name => read_file_bytes("out/{name}") is none)
+// Expects a run to end with a message, and to leave each file that it would save as it was.
+fn expect_refused(command: Str, exit_code: Int, message: Str, folder: Str = "out") {
+  paths = output_names.words().map(name => "{folder}/{name}")
+  before = paths.map(path => read_file_bytes(path))
+  expect run_command(command) == CommandResult { exit_code, stderr: "macrons: {message}\n" }
+  expect paths.map(path => read_file_bytes(path)) == before
+}
+
+test "a wrong option is refused" with scenarios {
+  (options, message) = each(
+    ("--weight 0", "--weight must be 1 to 16382"),
+    ("--slant 2", "--slant must be 3 to 32767"),
+    ("--words words.txt --width 0", "--width must be at least 1"),
+    ("--words words.txt --width -1", "--width must be at least 1"),
+    ("--width 22", "--width needs --words"),
+    ("--borrow", "--borrow needs --words"),
+  )
+
+  with_tool(() => {
+    write_file("words.txt", "kaka\n")
+    expect_refused("kupu.bdf out {options}", 2, "{message} (see --help)")
+  })
 }
 
 test "an option that's given twice is refused" with scenarios {
@@ -155,7 +159,7 @@ test "an option that's given twice is refused" with scenarios {
   with_tool(() => {
     write_file("heads.txt", "bold\tkākā\n")
     write_file("more.txt", "bold\tpuku\n")
-    expect_refused("kupu.bdf out {options}", "{name} was given twice (see --help)")
+    expect_refused("kupu.bdf out {options}", 2, "{name} was given twice (see --help)")
   })
 }
 
@@ -165,7 +169,7 @@ test "a zoom that makes the proof sheet too large is refused" with scenarios {
   (font, zoom) = (each("kupu.bdf", "small.bdf"), each(1000, 32767))
   with_tool(() => {
     write_file("small.bdf", bdf_writer.write_font(example_with(" akā")))
-    expect_refused("{font} out --zoom {zoom}", too_large)
+    expect_refused("{font} out --zoom {zoom}", 2, too_large)
   })
 }
 
@@ -182,7 +186,7 @@ test "a proof sheet that's too large even at its own size is refused" with scena
   with_tool(() => {
     write_file("font.bdf", bdf_writer.write_font(font_of(List.filled(glyph_count, ('a', high)))))
     write_file("words.txt", "a".repeat(100_000))
-    expect_refused("font.bdf out --zoom 1 {options}", too_large)
+    expect_refused("font.bdf out --zoom 1 {options}", 2, too_large)
   })
 }
 
@@ -230,58 +234,29 @@ test "the word list is never written over" with scenarios {
   name = each(output_names.words().list())
   with_tool(() => {
     write_file("out/{name}", "kaka\n")
-    expect run_command("kupu.bdf out --words out/{name}")
-      == CommandResult { exit_code: 2, stderr: "macrons: {name} would replace the word list\n" }
-
-    expect saved("out/{name}") == "kaka\n"
-    expect output_names.words().filter(other => read_file_bytes("out/{other}") is not none)
-      == [name]
+    expect_refused("kupu.bdf out --words out/{name}", 2, "{name} would replace the word list")
   })
 }
 
-test "mistakes in the word list are reported, and nothing is saved" with scenarios {
+test "a word list that's damaged or missing is refused" with scenarios {
+  command = "kupu.bdf out --words words.txt"
+  unknown_face = "expected regular, bold, slanted or underlined before the first tab"
   with_tool(() => {
+    expect_refused(command, 2, "words.txt: no such file or folder")
     write_file("words.txt", "bold\tkaka\nitalic\tkaka\n")
-    expect run_command("kupu.bdf out --words words.txt") == CommandResult {
-      exit_code: 1,
-      stderr: "macrons: words.txt:2: expected regular, bold, slanted or underlined before the first tab\n",
-    }
-
+    expect_refused(command, 1, "words.txt:2: {unknown_face}")
     write_file("words.txt", concat(["kaka\n\nk", [0xe4], "ka\n"]))
-    expect run_command("kupu.bdf out --words words.txt")
-      == CommandResult { exit_code: 1, stderr: "macrons: words.txt:3: the line isn't UTF-8\n" }
-    expect run_command("kupu.bdf out --words lost.txt")
-      == CommandResult { exit_code: 2, stderr: "macrons: lost.txt: no such file or folder\n" }
-
-    write_file("words.txt", "kaka\n")
-    for options in ["--words words.txt --width 0", "--words words.txt --width -1", "--width 22"] {
-      expect run_command("kupu.bdf out {options}").exit_code == 2
-    }
-
-    expect read_file_bytes("out/regular.pkf") is none
-  })
-}
-
-// Runs the command on a font and a word list, and compares the report that follows the styles'.
-fn expect_words_report(font: Font, list: Str, options: Str, exit_code: Int, report: Str) {
-  with_tool(() => {
-    write_file("font.bdf", bdf_writer.write_font(font))
-    write_file("words.txt", list)
-    styles = run_command("font.bdf whole").stdout
-    expect run_command("font.bdf out --words words.txt {options}")
-      == CommandResult { exit_code, stdout: "{styles}{report}\n" }
-    for face in styled_faces {
-      expect saved("out/{face.name}.bdf") == saved("whole/{face.name}.bdf")
-    }
-
-    expect (saved("out/proof.png") == saved("whole/proof.png")) == (exit_code == 0)
+    expect_refused(command, 1, "words.txt:3: the line isn't UTF-8")
   })
 }
 
 fn example_with(characters: Str) -> Font { only(characters, read_font(example_file)) }
 
 test "a line with no tab gives its words to every face" with scenarios {
-  expect_words_report(example_with(" aekpuāī"), "kaka\nkākā\nkaka kī\n", "", 0, """
+  expect_printed(example_with(" aekpuāī"), "kaka\nkākā\nkaka kī\n", "", 0, """
+    bold: 8 styled, 0 unchanged
+    slanted: 8 styled, 0 unchanged
+    underlined: 8 styled, 0 unchanged
     regular words: 3 fine, 0 reported, 5 glyphs packed
     bold words: 3 fine, 0 reported, 5 glyphs packed
     slanted words: 3 fine, 0 reported, 5 glyphs packed
@@ -292,7 +267,10 @@ test "a line with no tab gives its words to every face" with scenarios {
 test "words that lack glyphs are reported, and the rest of their glyphs are packed" with scenarios {
   list = "\u{feff}bold\tkākā\r\n\r\nslanted\tĀe,  he\tkākā \r\nbold\tkākā kupu\r\n"
     + "slanted\the kōtī\r\nunderlined\t\r\nbold\tkeke"
-  expect_words_report(example_with(" aekptuĀāī"), list, "", 3, """
+  expect_printed(example_with(" aekptuĀāī"), list, "", 3, """
+    bold: 10 styled, 0 unchanged
+    slanted: 10 styled, 0 unchanged
+    underlined: 10 styled, 0 unchanged
     bold words: 3 fine, 0 reported, 6 glyphs packed
     slanted words: 1 fine, 3 reported, 7 glyphs packed
       line 3, Āe,: no glyph for U+002C
@@ -302,7 +280,10 @@ test "words that lack glyphs are reported, and the rest of their glyphs are pack
 }
 
 test "a word's width is measured in each face" with scenarios {
-  expect_words_report(example_with("aekpuā"), "kea\nkupu\nkākā\n", "--width 22", 3, """
+  expect_printed(example_with("aekpuā"), "kea\nkupu\nkākā\n", "--width 22", 3, """
+    bold: 6 styled, 0 unchanged
+    slanted: 6 styled, 0 unchanged
+    underlined: 6 styled, 0 unchanged
     regular words: 2 fine, 1 reported, 6 glyphs packed
       line 2, kupu: 23 pixels wide
     bold words: 1 fine, 2 reported, 6 glyphs packed
@@ -319,7 +300,10 @@ test "a word's width is measured in each face" with scenarios {
 test "a combining macron has to be clear above a vowel" with scenarios {
   list = "bold\tka\u{304}ka\u{304} ki\u{304}\nbold\tA\u{304}e k\u{304}a\n"
     + "underlined\tke\u{304} \u{304}a\n"
-  expect_words_report(example_with(" Aaeik\u{304}"), list, "", 3, """
+  expect_printed(example_with(" Aaeik\u{304}"), list, "", 3, """
+    bold: 7 styled, 0 unchanged
+    slanted: 7 styled, 0 unchanged
+    underlined: 7 styled, 0 unchanged
     bold words: 1 fine, 3 reported, 7 glyphs packed
       line 1, ki\u{304}: a macron isn't clear
       line 2, A\u{304}e: a macron isn't clear
@@ -337,7 +321,13 @@ fn with_glyph(take font: Font, character: Char, drawing: Drawing) -> Font {
 test "a word's problems come in order" with scenarios {
   cramped = letter(".###. .###. ....# .#### #...# #...# .####")
   font = with_glyph(example_with(" ak"), 'ā', cramped)
-  expect_words_report(font, "ka\nkākā\n", "--width 22", 3, """
+  expect_printed(font, "ka\nkākā\n", "--width 22", 3, """
+    bold: 3 styled, 1 unchanged
+      U+0101 ā: the regular glyph has no macron above it with a blank row between
+    slanted: 3 styled, 1 unchanged
+      U+0101 ā: the regular glyph has no macron above it with a blank row between
+    underlined: 3 styled, 1 unchanged
+      U+0101 ā: the regular glyph has no macron above it with a blank row between
     regular words: 1 fine, 1 reported, 4 glyphs packed
       line 2, kākā: a macron isn't clear
     bold words: 1 fine, 1 reported, 4 glyphs packed
@@ -352,7 +342,10 @@ test "a word's problems come in order" with scenarios {
 test "a macron that hangs back can touch the letter before, and widens its word" with scenarios {
   hanging = Drawing(2, -1, 0, picture("### ... .#. .#. .#. .#. .#. .#."))
   font = with_glyph(example_with(" Tak"), 'ī', hanging)
-  expect_words_report(font, "regular\tTīka kīa\nregular\tīa\n", "--width 8", 3, """
+  expect_printed(font, "regular\tTīka kīa\nregular\tīa\n", "--width 8", 3, """
+    bold: 5 styled, 0 unchanged
+    slanted: 5 styled, 0 unchanged
+    underlined: 5 styled, 0 unchanged
     regular words: 0 fine, 3 reported, 5 glyphs packed
       line 1, Tīka: a macron isn't clear; 19 pixels wide
       line 1, kīa: 13 pixels wide
@@ -367,6 +360,16 @@ fn expect_printed(font: Font, list: Str, options: Str, exit_code: Int, printed: 
     write_file("words.txt", list)
     expect run_command("font.bdf out --words words.txt {options}")
       == CommandResult { exit_code, stdout: "{printed}\n" }
+    if options.contains("--borrow") { return }
+
+    // Words that borrow nothing leave the styles alone, and only reported ones change the sheet.
+    whole = run_command("font.bdf whole")
+    expect whole.exit_code == 0 and printed.starts_with(whole.stdout)
+    for face in styled_faces {
+      expect saved("out/{face.name}.bdf") == saved("whole/{face.name}.bdf")
+    }
+
+    expect (saved("out/proof.png") == saved("whole/proof.png")) == (exit_code == 0)
   })
 }
 
@@ -491,14 +494,6 @@ test "nothing is borrowed without --borrow" with scenarios {
     """)
 }
 
-test "--borrow needs a word list" with scenarios {
-  with_tool(() => {
-    expect run_command("kupu.bdf out --borrow")
-      == CommandResult { exit_code: 2, stderr: "macrons: --borrow needs --words (see --help)\n" }
-    expect read_file_bytes("out/regular.pkf") is none
-  })
-}
-
 test "a word is reported if a letter draws nothing, and that letter doesn't borrow" with scenarios {
   font = with_glyph(example_with(" acef"), 'é', Drawing.blank(6))
   expect_printed(font, "café cafe\n", "--borrow", 3, """
@@ -598,17 +593,11 @@ test "all comes out as though the font had ended with the copies" (
   lines: List<(Face, List<Sample>)>,
   seed: u32,
 ) with scenarios {
-  glyphs = List.filled_by(coded.size, index => {
-    own_seed = seed +% u32(index)
-    drawing = Drawing(Int(own_seed % 7) - 1, -1, -3, noise(own_seed))
-    Glyph { name: "own", code: coded[index].map(sample => u32(Int(sample.character))), drawing }
-  })
-
-  own = Font { ..read_font(example_file), glyphs }
+  own = noisy_font(coded.map(slot => slot.map(sample => u32(Int(sample.character)))), seed)
   var longer = copy own, listing = ""
   for sample in Sample.all {
     lender = sample.lender else continue
-    first = glyphs.first_where(glyph => glyph.is_for(lender)) else continue
+    first = own.glyphs.first_where(glyph => glyph.is_for(lender)) else continue
     if coded.has(sample) or not lines.any(line => line.1.has(sample)) { continue }
     code = u32(Int(sample.character))
     digits = code.hex(4).upper_ascii()
@@ -626,7 +615,7 @@ test "all comes out as though the font had ended with the copies" (
     write_file("words.txt", list.join(""))
     options = "--words words.txt --width 30 --zoom 1 --text 'äé ệ’'"
     expected = run_command("longer.bdf expected {options}")
-    stdout = "borrowed: {longer.glyphs.size - glyphs.size}\n{listing}{expected.stdout}"
+    stdout = "borrowed: {longer.glyphs.size - own.glyphs.size}\n{listing}{expected.stdout}"
     expect run_command("own.bdf out {options} --borrow") == CommandResult { ..expected, stdout }
     for name in output_names.words() { expect saved("out/{name}") == saved("expected/{name}") }
   })
@@ -634,7 +623,7 @@ test "all comes out as though the font had ended with the copies" (
 
 test "words are measured at the weight and slant that were asked for" with scenarios {
   options = "--weight 2 --slant 3 --text kākā --zoom 1 --width 22"
-  expect_printed(example_with(" akpuā"), "kākā\nbold\tka\nunderlined\tpapa\n", options, 3, """
+  stdout = """
     bold: 6 styled, 0 unchanged
     slanted: 6 styled, 0 unchanged
     underlined: 6 styled, 0 unchanged
@@ -645,7 +634,15 @@ test "words are measured at the weight and slant that were asked for" with scena
       line 1, kākā: 28 pixels wide
     underlined words: 1 fine, 1 reported, 5 glyphs packed
       line 3, papa: 26 pixels wide
-    """)
+
+    """
+
+  with_tool(() => {
+    write_file("font.bdf", bdf_writer.write_font(example_with(" akpuā")))
+    write_file("words.txt", "kākā\nbold\tka\nunderlined\tpapa\n")
+    expect run_command("font.bdf out --words words.txt {options}")
+      == CommandResult { exit_code: 3, stdout }
+  })
 }
 
 test "each style lists its own unchanged glyphs, with their reasons" with scenarios {
@@ -738,11 +735,7 @@ test "a damaged row is reported at its line" with scenarios {
         """,
     )
 
-    expect run_command("font.bdf out") == CommandResult {
-      exit_code: 1,
-      stderr: "macrons: font.bdf:12: expected a row of hex digits as wide as BBX says\n",
-    }
-
-    expect output_names.words().all(name => read_file_bytes("out/{name}") is none)
+    message = "font.bdf:12: expected a row of hex digits as wide as BBX says"
+    expect_refused("font.bdf out", 1, message)
   })
 }

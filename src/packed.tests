@@ -1,8 +1,6 @@
 import ./bdf_reader { read_font }
 import ./font { Glyph, Metric }
-import ./pictures { example_file, letter, noise, plotted }
-
-fn font_of(glyphs: [Glyph]) -> Font { Font { ..read_font(example_file), glyphs } }
+import ./pictures { example_file, example_holding, letter, noise, plotted }
 
 fn number_at(file: [u8], at: Int, size: Int) -> Int {
   var number = 0
@@ -30,7 +28,7 @@ fn look_up(file: [u8], code: u32) -> Drawing? {
 }
 
 test "the format, worked by hand" {
-  font = font_of([
+  font = example_holding([
     Glyph { name: "imacron", code: 0x12b, drawing: letter("### ... .#.", bottom: -1) },
     Glyph { name: "no code", code: none, drawing: letter("#") },
     Glyph { name: "space", code: 0x20, drawing: Drawing.blank(3) },
@@ -55,7 +53,7 @@ test "any glyphs can be looked up" (seeds: List<u32>, advance: Metric, left: i8)
     Glyph { name: "any", code: seed, drawing: Drawing(advance, left, -3, noise(seed)) }
   })
 
-  file = write_font(font_of(glyphs))
+  file = write_font(example_holding(glyphs))
   expect file.starts_with("PKF1")
   for glyph in glyphs { expect look_up(file, glyph.code else 0) == glyph.drawing }
 }

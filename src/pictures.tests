@@ -10,13 +10,24 @@ pub const example_file: [u8] = embed "../example/kupu.bdf"
 
 pub const styled_faces: List<Face> = [:bold, :slanted, :underlined]
 
+// The example font, with other glyphs in place of its own.
+pub fn example_holding(take glyphs: List<Glyph>) -> Font {
+  Font { ..read_font(example_file), glyphs }
+}
+
 pub fn font_of(glyphs: [(Char, Drawing)]) -> Font {
-  Font {
-    ..read_font(example_file),
-    glyphs: glyphs.map(((character, drawing)) => {
-      Glyph { name: "{character}".bytes, code: u32(Int(character)), drawing }
-    }),
-  }
+  example_holding(glyphs.map(((character, drawing)) => {
+    Glyph { name: "{character}".bytes, code: u32(Int(character)), drawing }
+  }))
+}
+
+// A font with a glyph of noise for each code. A few of them move the pen to the left.
+pub fn noisy_font(codes: [u32?], seed: u32) -> Font {
+  example_holding(List.filled_by(codes.size, index => {
+    own_seed = seed +% u32(index)
+    drawing = Drawing(Int(own_seed % 7) - 1, -1, -3, noise(own_seed))
+    Glyph { name: "glyph{index}".bytes, code: codes[index], drawing }
+  }))
 }
 
 pub fn picture(text: Str) -> Bitmap {

@@ -1,7 +1,5 @@
-import ./bdf_reader { read_font }
 import ./drawing { Drawing }
-import ./font { Font }
-import ./pictures { example_file, font_of }
+import ./pictures { example_holding, font_of }
 import ./word_list { Word }
 
 test "each unchanged glyph is listed by its own code and name" {
@@ -9,7 +7,7 @@ test "each unchanged glyph is listed by its own code and name" {
   glyphs = labels.map(((code, name)) => Glyph { name: name.bytes, code, drawing: Drawing.blank(1) })
   styled = FaceFont {
     face: :bold,
-    font: Font { ..read_font(example_file), glyphs },
+    font: example_holding(glyphs),
     refusals: [:closes_opening, :runs_backward, none, :too_large],
   }
 

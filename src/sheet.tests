@@ -1,7 +1,7 @@
 import ./bdf_reader { read_font }
 import ./derive { derive_family }
 import ./font { Glyph }
-import ./pictures { example_file, letter, picture_text }
+import ./pictures { example_file, example_holding, letter, picture_text }
 import ./plain_shape { pieces_and_holes }
 import ./style
 import ./word_check { check_list }
@@ -22,7 +22,7 @@ test "long text wraps at spaces" {
 
 test "a glyph that was left unchanged is framed" {
   cramped = Glyph { name: "imacron", code: 0x12b, drawing: letter("### .#. .#.") }
-  regular = Font { ..read_font(example_file), glyphs: [cramped] }
+  regular = example_holding([cramped])
   var next = 0
   lines = chart_lines(chart_columns(derive_family(regular, style.Settings {})), edit next)
   expect lines.map(line => pieces_and_holes(line[0].drawing.pixels))
