@@ -1,4 +1,4 @@
-// Helpers for tests, which write a picture as rows of # and . with spaces between them.
+// Fonts and pictures for tests. A picture is written as rows of # and . with spaces between them.
 import random
 import ./bdf_reader { read_font }
 import ./bitmap { Bitmap, Span }
@@ -19,6 +19,21 @@ pub fn font_of(glyphs: [(Char, Drawing)]) -> Font {
   example_holding(glyphs.map(((character, drawing)) => {
     Glyph { name: "{character}".bytes, code: u32(Int(character)), drawing }
   }))
+}
+
+// A font with only the glyphs of some characters.
+pub fn only(characters: Str, font: Font) -> Font {
+  Font {
+    ..font,
+    glyphs: font.glyphs.filter(glyph => characters.char_list().any(c => glyph.is_for(c))),
+  }
+}
+
+pub fn example_with(characters: Str) -> Font { only(characters, read_font(example_file)) }
+
+pub fn with_glyph(take font: Font, character: Char, drawing: Drawing) -> Font {
+  font.glyphs.append(font_of([(character, drawing)]).glyphs)
+  font
 }
 
 // A font with a glyph of noise for each code. A few of them move the pen to the left.
