@@ -1,12 +1,11 @@
 #!/usr/bin/env python3
 """Runs the built program on all of Unicode and a large font, and checks what's borrowed by Python's
 own tables."""
-import os
 import string
-import subprocess
 import unicodedata
 
-EXAMPLE = os.path.join(os.path.dirname(__file__), "../example/kupu.bdf")
+from common import EXAMPLE, bdf_glyph, read_bdf_glyphs, run, write_bdf
+
 QUOTES = {"‘": "'", "’": "'", "“": '"', "”": '"'}
 OWN = [chr(0x20000 + index) for index in range(65_000)] + [*"'\"é"]
 CHARACTERS = [chr(code) for code in range(0x21, 0x110000) if not 0xD800 <= code <= 0xDFFF]
@@ -23,20 +22,13 @@ def plain_form(character):
 
 
 # The example's letters come last, where they take the longest to find.
-with open(EXAMPLE, encoding="utf-8") as file:
-    header, rest = file.read().split("CHARS 69\n")
-with open("font.bdf", "w", encoding="utf-8") as out:
-    out.write(f"{header}CHARS {69 + len(OWN)}\n")
-    for character in OWN:
-        out.write(f"STARTCHAR own\nENCODING {ord(character)}\nDWIDTH 2 0\n")
-        out.write("BBX 1 1 0 0\nBITMAP\n80\nENDCHAR\n")
-    out.write(rest)
+dots = [bdf_glyph("own", ord(character), 2, (1, 1, 0, 0), ["80"]) for character in OWN]
+write_bdf("font.bdf", (14, 13, -5, -3), dots + read_bdf_glyphs(EXAMPLE))
 with open("words.txt", "w", encoding="utf-8") as out:
     for start in range(0, len(CHARACTERS), 10):
         out.write("".join(CHARACTERS[start : start + 10]) + "\n")
 
-command = [os.environ["PROGRAM"], "font.bdf", "out", "--words", "words.txt", "--borrow", "-z", "1"]
-result = subprocess.run(command, capture_output=True, encoding="utf-8", timeout=60)
+result = run("font.bdf", "out", "--words", "words.txt", "--borrow", "-z", "1")
 assert result.returncode == 3, result.stderr
 loans = [
     f"  U+{ord(character):04X} from U+{ord(plain):04X}"

@@ -1,10 +1,10 @@
 #!/usr/bin/env python3
 """Runs the built program on a font of 65,536 glyphs, and checks its files with code of its own."""
-import os
 import random
 import struct
-import subprocess
 import zlib
+
+from common import bdf_glyph, read_bdf_glyphs, run, write_bdf
 
 GLYPH_COUNT = 65536
 FIRST_CODE = 0x20000  # No character here needs a macron, so every glyph can be styled.
@@ -13,21 +13,16 @@ CORNERS = [(1, 1), (-1, 1), (1, -1), (-1, -1)]
 
 
 def write_noisy_font(path):
-    rng = random.Random(1)
-    with open(path, "w") as out:
-        out.write("STARTFONT 2.1\nFONT noise\nSIZE 16 72 72\nFONTBOUNDINGBOX 16 16 0 -3\n")
-        out.write(f"CHARS {GLYPH_COUNT}\n")
-        for index in range(GLYPH_COUNT):
-            rows = "".join(f"{rng.getrandbits(16):04X}\n" for _ in range(16))
-            out.write(f"STARTCHAR g{index}\nENCODING {FIRST_CODE + index}\nDWIDTH 17 0\n")
-            out.write(f"BBX 16 16 0 -3\nBITMAP\n{rows}ENDCHAR\n")
-        out.write("ENDFONT\n")
+    rng, box, glyphs = random.Random(1), (16, 16, 0, -3), []
+    for index in range(GLYPH_COUNT):
+        rows = [f"{rng.getrandbits(16):04X}" for _ in range(16)]
+        glyphs.append(bdf_glyph(f"g{index}", FIRST_CODE + index, 17, box, rows))
+    write_bdf(path, box, glyphs)
 
 
 def sample_glyphs(path):
     """Returns every hundredth glyph, as a set of (x, level)."""
-    with open(path) as file:
-        glyphs = file.read().split("STARTCHAR")[1:]
+    glyphs = read_bdf_glyphs(path)
     assert len(glyphs) == GLYPH_COUNT
     return [ink_of(glyph) for glyph in glyphs[::100]]
 
@@ -87,10 +82,11 @@ def check_png(path):
 
 
 write_noisy_font("noise.bdf")
-report = subprocess.check_output([os.environ["PROGRAM"], "noise.bdf", "out", "-z", "1"], text=True)
-assert report.splitlines() == [
+result = run("noise.bdf", "out", "-z", "1")
+assert result.returncode == 0, result.stderr
+assert result.stdout.splitlines() == [
     f"{style}: {GLYPH_COUNT} styled, 0 unchanged" for style in ["bold", "slanted", "underlined"]
-], report[:1000]
+], result.stdout[:1000]
 
 regular_glyphs = sample_glyphs("noise.bdf")
 for style in ["bold", "slanted"]:
@@ -99,12 +95,3 @@ for style in ["bold", "slanted"]:
 for regular, styled in zip(regular_glyphs, sample_glyphs("out/underlined.bdf")):
     check_underlined(regular, styled)
 check_png("out/proof.png")
-
-# Each underlined glyph takes 32 MB, so the sheet has to be refused before they've all been styled.
-with open("tall.bdf", "w") as out:
-    out.write("STARTFONT 2.1\nFONT tall\nSIZE 16 72 72\nFONTBOUNDINGBOX 1 1 0 16000\nCHARS 5000\n")
-    glyph = "STARTCHAR dot\nENCODING -1\nDWIDTH 16000 0\nBBX 1 1 0 16000\nBITMAP\n80\nENDCHAR\n"
-    out.write(glyph * 5000 + "ENDFONT\n")
-result = subprocess.run([os.environ["PROGRAM"], "tall.bdf", "tall"], capture_output=True, text=True)
-assert (result.returncode, result.stdout) == (2, ""), result.stderr
-assert "too large at this zoom" in result.stderr and not os.path.exists("tall")

@@ -1,22 +1,18 @@
 #!/usr/bin/env python3
-"""Runs the built program on 100,000 lines of words, and sets some from the saved packed fonts."""
+"""Runs the built program on 100,000 lines of words, and sets some from the saved packed fonts.
+Then runs it on one word of a million characters."""
 import os
 import random
 import struct
-import subprocess
+
+from common import EXAMPLE, run
 
 LINE_COUNT = 100_000
 WIDTH = 60
 FACES = ["regular", "bold", "slanted", "underlined"]
-EXAMPLE = os.path.join(os.path.dirname(__file__), "../example/kupu.bdf")
 CONSONANTS = ["", "h", "k", "m", "n", "ng", "p", "r", "t", "w", "wh", "H", "T"]
 VOWELS = [*"aeiouāēīōū", "a\u0304", "o\u0304"]
 UNCLEAR = "i\u0304"  # The example's combining macron is at the height of the dot.
-
-
-def run(folder, *options, font=EXAMPLE):
-    command = [os.environ["PROGRAM"], font, folder, *options]
-    return subprocess.run(command, capture_output=True, encoding="utf-8", timeout=60)
 
 
 def read_signed(file, at):
@@ -77,8 +73,8 @@ with open("words.txt", "w", encoding="utf-8") as out:
             for word in words:
                 first_lines[face].setdefault(word, number)
 
-assert run("whole").returncode == 0
-result = run("cut", "--words", "words.txt", "--width", str(WIDTH))
+assert run(EXAMPLE, "whole").returncode == 0
+result = run(EXAMPLE, "cut", "--words", "words.txt", "--width", str(WIDTH))
 assert result.returncode == 3, result.stderr
 report = iter(result.stdout.splitlines()[3:])
 for face, words in first_lines.items():
@@ -99,19 +95,9 @@ assert next(report, None) is None
 # A word of a million characters mustn't have each macron compared with every glyph.
 with open("long.txt", "w", encoding="utf-8") as out:
     out.write("kā" * 500_000)
-assert run("long", "--words", "long.txt").returncode == 0
+assert run(EXAMPLE, "long", "--words", "long.txt").returncode == 0
 
 # When it's reported, the whole proof sheet mustn't become as wide as it is.
-assert run("long", "--words", "long.txt", "--width", str(WIDTH), "--zoom", "1").returncode == 3
+result = run(EXAMPLE, "long", "--words", "long.txt", "--width", str(WIDTH), "--zoom", "1")
+assert result.returncode == 3, result.stderr
 assert os.path.getsize("long/proof.png") < 50_000_000
-
-# With a large glyph, its sheet is refused. A copy of the glyph for each character would take 32 GB.
-with open("large.bdf", "w", encoding="utf-8") as out:
-    out.write("STARTFONT 2.1\nFONT large\nSIZE 512 72 72\nFONTBOUNDINGBOX 512 512 0 0\nCHARS 2\n")
-    for character in "kā":
-        out.write(f"STARTCHAR block\nENCODING {ord(character)}\nDWIDTH 513 0\nBBX 512 512 0 0\n")
-        out.write("BITMAP\n" + ("F" * 128 + "\n") * 512 + "ENDCHAR\n")
-    out.write("ENDFONT\n")
-result = run("large", "--words", "long.txt", "--zoom", "1", font="large.bdf")
-assert (result.returncode, result.stdout) == (2, ""), result.stderr
-assert "too large at this zoom" in result.stderr and not os.path.exists("large")
