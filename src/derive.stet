@@ -9,24 +9,26 @@ import ./sheet_limit { Tally, TooLarge }
 import ./style { Settings, is_safe_or_unchanged, style_alone, style_glyph, styled_vowels }
 import ./underline
 
-pub fn derive_family(regular: Font, settings: Settings) -> Family fails TooLarge {
+pub fn derive_family(take regular: Font, settings: Settings) -> Family fails TooLarge {
   claim if succeeds {
-    every derived in result.fonts { is_fairly_derived(regular, settings, derived) }
+    every derived in result.fonts { is_fairly_derived(old regular, settings, derived) }
   }
 
   var fonts = List<FaceFont>()
-  for face in Face.all { fonts.push(derive(regular, face, settings)) }
+  for face in Face.all {
+    if face.is_styled { fonts.push(derive(regular, face, settings)) }
+  }
 
+  // The regular face is added once the others are done with its font, which then needn't be copied.
+  refusals: List<Reason?> = regular.glyphs.map(_ => none)
+  fonts.insert(0, FaceFont { face: :regular, font: regular, refusals })
   Family { fonts }
 }
 
 pub fn derive(regular: Font, face: Face, settings: Settings) -> FaceFont fails TooLarge {
+  require face.is_styled
   claim if succeeds {
     result.face == face and is_fairly_derived(regular, settings, result)
-  }
-
-  if not face.is_styled {
-    return FaceFont { face, font: regular, refusals: regular.glyphs.map(_ => none) }
   }
 
   (glyphs, refusals) = style_glyphs(regular, face, settings)

@@ -112,7 +112,7 @@ fn read_regular(file: cli.File) -> Font {
   claim before io.read(from, _) { from == file.path() }
   claim if succeeds {
     any io.read(from, _) returned bytes {
-      from == file.path() and identical(result, read_font(bytes))
+      from == file.path() and read_font(bytes) succeeds and identical(result, read_font(bytes))
     }
   }
 
@@ -145,7 +145,11 @@ fn print_report(family: Family, checks: [Checked]) {
   claim if succeeds {
     every face_font in family.fonts {
       if face_font.face.is_styled { is_printed(report.describe(face_font)) }
-    } and every checked in checks { is_printed(report.describe_words(checked)) }
+    }
+  }
+
+  claim if succeeds {
+    every checked in checks { is_printed(report.describe_words(checked)) }
   }
 
   for face_font in family.fonts {

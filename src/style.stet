@@ -107,7 +107,7 @@ fn propose(glyph: Glyph, face: Face, settings: Settings) -> Drawing fails Reason
 
   if regular.advance < 0 { fail Reason.runs_backward }
   letter = match face {
-    :regular => regular
+    :regular => copy regular
     :bold => embolden(regular, settings.weight)
     :slanted => slant(regular, settings.rows_per_step)
     :underlined => underline.make_room(regular, settings.weight)
@@ -121,7 +121,8 @@ fn propose(glyph: Glyph, face: Face, settings: Settings) -> Drawing fails Reason
 }
 
 // Checks a proposed letter, and adds any underline.
-fn finish(glyph: Glyph, letter: Drawing, face: Face, settings: Settings) -> Drawing fails Reason {
+fn finish(glyph: Glyph, take letter: Drawing, face: Face, settings: Settings) -> Drawing
+    fails Reason {
   proved require has_needed_macron(glyph)
   proved require if face is :underlined {
     leaves_room_for_lines(letter, settings.weight)
