@@ -51,11 +51,11 @@ Styles:
   breaks once in each glyph, from a pixel before the descender to a pixel after it. A descender at
   the edge of its glyph moves in, and the glyph widens.
 - A mark with no advance keeps none, and has no underline.
-- A glyph is listed if it moves the pen to the left, if it would outgrow BDF's 16-bit numbers, if its
-  underline would run through the blank row under its macron, or if it has no advance and lies on
-  the underline.
-- A glyph that's left unchanged has no underline and no added room. So a slanted letter may lean into
-  it, and a neighbor's underline may touch its tail.
+- A glyph is listed if it moves the pen to the left, if it would outgrow BDF's 16-bit numbers, if
+  its underline would run through the blank row under its macron, or if it has no advance and lies
+  on the underline.
+- A glyph that's left unchanged has no underline and no added room. So a slanted letter may lean
+  into it, and a neighbor's underline may touch its tail.
 
 Files and reports:
 - A font is refused if it has grays, moves the pen up or down, miscounts its glyphs, or has ink more

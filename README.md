@@ -1,24 +1,38 @@
 # Bold That Keeps the Macrons
 
-`macrons` derives bold, slanted and underlined bitmap fonts from one regular BDF font. It keeps
-macrons separate, and the small openings in letters clear. It can also check a dictionary's words in
-each face, and pack only the glyphs that they need.
+A Māori dictionary on a small screen needs bold headwords and slanted examples, but may have only
+one bitmap font. Thickening or leaning that font in the usual way can close up its letters, or run a
+macron into its vowel, and then kākā reads as kaka, which is another word.
 
-    stet release -o out/macrons
-    out/macrons example/kupu.bdf tmp/fonts
-    out/macrons example/kupu.bdf tmp/fonts --weight 2 --slant 3 --text 'Kia ora, e te whānau'
-    out/macrons example/kupu.bdf tmp/fonts --words words.txt --width 120 --borrow
+`macrons` is a command that makes bold, slanted and underlined fonts from one regular BDF font, and
+keeps the macrons separate and the small openings clear. It can also check the dictionary's words in
+each of the four faces, and pack only the glyphs that they need.
 
-It saves these in the folder, in place of any earlier ones:
-- `bold.bdf`, `slanted.bdf` and `underlined.bdf`, with each glyph trimmed to its ink.
-- The same three and the regular face as `.pkf` files, which take about 1 KB each for the example.
-- `proof.png`, with some text in each face, and then every glyph above its three styled forms.
+## Making the fonts
+From the top of this project, build the command and run it on the example font:
 
-A glyph that can't be styled safely is left unchanged, framed on the proof sheet, and listed:
+    $ stet build -o tmp/macrons
+    $ tmp/macrons example/kupu.bdf tmp/fonts
+    bold: 69 styled, 0 unchanged
+    slanted: 69 styled, 0 unchanged
+    underlined: 69 styled, 0 unchanged
+
+To ship it, use `stet release -o out/macrons`, which also runs the proofs and the tests.
+
+The command saves these files in the folder, in place of any earlier ones:
+- `bold.bdf`, `slanted.bdf` and `underlined.bdf` are the new fonts, each glyph trimmed to its ink.
+- `regular.pkf`, `bold.pkf`, `slanted.pkf` and `underlined.pkf` are the four faces, packed for a
+  small device. Each takes about 1 KB for the example.
+- `proof.png` is the proof sheet, so look at it first. It shows some text in each face, and then
+  every glyph above its three styled forms.
+
+A glyph that can't be styled safely is left unchanged, framed on the proof sheet, and listed. The
+example has none, but a font whose ī touched its own macron would get these lines:
 
     bold: 68 styled, 1 unchanged
       U+012B imacron: the regular glyph has no macron above it with a blank row between
 
+## Options and exit codes
 | Option | What it sets | Default |
 |-|-|-|
 | `-w`, `--weight N` | the pixels that bold adds to a stroke, and the thickness of the underline | 1 |
@@ -31,26 +45,31 @@ A glyph that can't be styled safely is left unchanged, framed on the proof sheet
 
 An option that's given twice is refused, so put all of your words in one list.
 
-It exits with 0 even if glyphs were listed, with 1 for a damaged font or word list, with 2 for a
-wrong option or a file that can't be read or saved, and with 3 if a word was reported. A font of
-65,536 glyphs takes a few seconds. The proof sheet isn't compressed, so for a font that large use
-`--zoom 1`, which makes it a ninth of the size.
-
-A proof sheet may have up to 4,000,000,000 pixels once it's zoomed, which is a file of about 500 MB.
-If it would have more, whether from the zoom, the font, the text or the reported words, the run
-saves nothing and exits with 2.
+The command exits with 0 even if glyphs were listed, with 1 for a damaged font or word list, with 2
+for a wrong option or a file that can't be read or saved, and with 3 if a word was reported.
 
 ## Checking words
-The word list is UTF-8, and may have a byte-order mark, CRLF and blank lines. A line with a tab names
-one face before its first tab: `regular`, `bold`, `slanted` or `underlined`. Any other line is for
-all four. Only spaces and later tabs separate words, which are taken exactly as spelled and count
-once in each face. A list of 100,000 lines takes a few seconds at most.
+Give the command your words with `--words`. It sets each one alone in each of its faces, as the
+device would, and reports those that have problems. The example's list has one that's too wide, so
+this run exits with 3:
 
-Each word is set alone in each of its faces, as the device would set it. Those that have problems
-are reported after the unchanged glyphs, each at the first line that gives it to that face:
+    $ tmp/macrons example/kupu.bdf tmp/fonts --words example/words.txt --width 120 --borrow
+    borrowed: 1
+      U+00E9 from U+0065
+    bold: 70 styled, 0 unchanged
+    slanted: 70 styled, 0 unchanged
+    underlined: 70 styled, 0 unchanged
+    regular words: 3 fine, 0 reported, 8 glyphs packed
+    bold words: 5 fine, 1 reported, 16 glyphs packed
+      line 5, whakawhanaungatanga: 148 pixels wide
+    slanted words: 8 fine, 0 reported, 20 glyphs packed
+    underlined words: 3 fine, 0 reported, 8 glyphs packed
 
-    bold words: 1 fine, 1 reported, 4 glyphs packed
-      line 2, kākā: U+0101 is unchanged; a macron isn't clear; 26 pixels wide
+The word list is UTF-8, and may have a byte-order mark, CRLF and blank lines. A line with a tab
+names one face before its first tab: `regular`, `bold`, `slanted` or `underlined`. Any other line is
+for all four. Only spaces and later tabs separate words, which are taken exactly as spelled. A word
+counts once in each face, and is reported at the first line that gives it to that face, with each of
+these problems that it has:
 
 | Problem | What it means |
 |-|-|
@@ -65,7 +84,8 @@ Everything is saved even if words are reported, and the proof sheet then ends wi
 not. A face that's given no words keeps its whole `.pkf` file, and the BDF fonts are always whole.
 
 ## Borrowing plain forms
-With `--borrow`, a character of the words that the regular font lacks borrows its plain form's glyph:
+With `--borrow`, a character of the words that the regular font lacks borrows its plain form's
+glyph:
 - An accented letter borrows its plain letter, so é and ệ borrow e, and Ñ borrows N. That's any one
   character that Unicode spells in full as one of A to Z or a to z, and then one or more marks.
 - ‘ and ’ borrow the straight apostrophe, and “ and ” borrow the straight quote.
@@ -73,92 +93,73 @@ With `--borrow`, a character of the words that the regular font lacks borrows it
 
 A character that can't borrow, or whose plain form is missing too, is reported under its own code.
 Everything comes out as though the regular font had ended with a copy of each borrowed glyph, in
-rising order of code, with a name such as `uni00E9`. A cut-down font holds the plain form only if its
-words need that too. The copies are listed before all else, and don't change the exit code:
-
-    borrowed: 2
-      U+00E9 from U+0065
-      U+2019 from U+0027
+rising order of code, with a name such as `uni00E9`. A cut-down font holds the plain form only if
+its words need that too. The copies are listed before all else, as the é of café is above, and they
+don't change the exit code.
 
 ## Limits
+- A font of 65,536 glyphs takes a few seconds, and so does a list of 100,000 lines.
+- The proof sheet isn't compressed, so for a large font use `--zoom 1`, which makes it a ninth of
+  the size. It may have up to 4,000,000,000 pixels once it's zoomed, which is a file of about 500
+  MB. If it would have more, whether from the zoom, the font, the text or the reported words, the
+  run saves nothing and exits with 2.
+- A letter needs a macron only if Unicode spells it with U+0304. So an ä that stands for ā isn't
+  checked in words, and may borrow a plain a.
 - Pieces are counted in each glyph alone. A combining mark may come to touch its letter. Only the
   check of your words tells you, and only for U+0304.
 - `ENCODING -1 97` and `ENCODING 97` are the same code, so the first such glyph is used.
 - Whatever follows ENDFONT is ignored.
 
 ## How far to trust it
-**Checked on every glyph, as the program runs.** A glyph that fails a check is left unchanged.
-- It has as many pieces and holes as the regular one. An underline adds its own pieces.
-- It has as many strokes in each row, and each opening that faces sideways is still there. Two that
-  face each other across one gap aren't told apart, so the check passes if either is left.
-- Its macron is still above its vowel, with a blank row between, and with any underline drawn.
-- A combining macron is still above each of a, e, i, o, u and their capitals that it was clear above.
-  That's checked against the new font's vowels.
+Every styled glyph is checked as the program runs, and it's proved that one that fails is left
+unchanged and listed. It's also proved that a word that's called fine has all its glyphs, fits the
+width and has a blank row under each macron, and that your font and words are never written over.
 
-**Proved.** These rules are about the fonts and words once they've been read. Reading and writing
-the files is only tested. So is finding a glyph's macron, vowel and descender: the rules hold for the
-ones that were found. A letter needs a macron only if Unicode spells it with one, so an ä that stands
-for ā isn't checked in words, and may borrow a plain a.
+The proofs rely on code that's only tested: reading and writing the files, counting a glyph's pieces
+and holes, and finding its openings, macron, vowel and descender. So they hold for what was read and
+found. Whether the fonts look good is for you to judge from the proof sheet.
 
-Styling:
-- Each styled font has every glyph, with its name and code. Each glyph has passed the checks above,
-  or else is unchanged and listed.
-- A macron that passes its check has a wholly blank row between it and its vowel, and lies neither
-  all to the left of the vowel nor all to the right.
-- No underline touches a styled letter in the same line of text, even at a corner. This leaves out a
-  glyph that's unchanged, and text that moves the pen left.
-- An underline is planned for the glyph's whole advance, except the descender and a pixel on each
-  side. That all of it is then drawn is only tested.
+**Styles.** Each styled glyph is checked to have the same pieces and holes, apart from its
+underline, and as many strokes in each row. Each opening that faces sideways has to be there still,
+though of two that face each other across one gap, either will do. It's proved that each font has
+every glyph, with its name and code. It's only tested that bold thickens and slant leans as you
+asked, that they pass the checks on ordinary glyphs, and that styled neighbors that stood apart
+still do. That last test leaves out the combining macron.
 
-Words:
-- Each word of a face is either reported or fine. A fine word has a glyph for each character, none of
-  them unchanged, and fits the width.
-- Each letter, mark, number, punctuation mark and symbol of a fine word has ink in the regular font.
-  Which characters those are is only tested, on all of Unicode.
-- In a fine word, a macron was found on each letter that needs one, and each U+0304 follows a vowel.
-  Each stands over its vowel as above, and touches no other character, even at a corner. A bar was
-  found in each one's regular glyph.
-- A cut-down font has the whole one's ascent and descent, and the same pixels and advance for the
-  space and each character of its words. It has no other character.
+**Macrons.** Each macron is checked to be above its vowel still, with any underline drawn. A
+combining one is checked against each of the new font's vowels that it was clear above. It's proved
+that a macron that passes has a wholly blank row between it and its vowel, and lies neither all to
+the left of it nor all to the right. Which letters need a macron, whether one has a bar, which
+vowels it was clear above, and that its middle is within a pixel of its vowel are only tested.
 
-Borrowing:
-- A character that the regular font has is always drawn from its own glyph.
-- With `--borrow`, a character of the words that the font lacks gets its plain form's pixels and
-  advance, if the font has that. Nothing else borrows, and no letter that needs a macron ever does.
-  Which plain form a character has is only tested.
-- Without `--borrow`, nothing is added to the font.
+**Underlines.** It's proved that no underline touches a styled letter in the same line of text, even
+at a corner, unless the text moves the pen left. It's proved that the line is planned for a glyph's
+whole advance, except the descender and a pixel on each side. That all of it is then drawn, and that
+it clears the macrons in the next line of text, are only tested.
 
-Saving and reporting:
-- A run that exits with 0 or 3, unless it only printed help, has saved the three BDF fonts and the
-  four packed ones. It has printed a line for each borrowed glyph, each unchanged glyph and each
-  reported word. If it exits with 0, no word was reported.
-- Nothing is saved over the regular font or the word list, even through a link. That's judged once,
-  just before saving. The program changes files in no other way, except to make the folder.
-- No proof sheet is made that has more than 4,000,000,000 pixels once it's zoomed.
+**Words.** It's proved that each word is either reported or fine, and that a fine one fits the width
+and has a glyph for each character, with none blank or unchanged. Each macron that it needs has a
+bar, stands over its vowel as above, and touches no other character. It's proved that a cut-down
+font keeps the whole one's ascent and descent, and has the same glyphs for the space and its words'
+characters, and no others. Which characters need ink, that a word is reported only for problems that
+it has, and whether a face is packed whole or cut down are only tested.
 
-**Only tested.**
-- Counting pieces, holes and strokes, and finding openings, which the checks rely on. They're tried
-  on examples, and all but the strokes are compared with versions that go a pixel at a time.
-- Which mark is the macron, whether it has a bar, which letters need one, and which vowels a
-  combining one was clear above.
-- That bold glyphs get thicker and slanted ones lean, by the amounts that you asked for.
-- That the styles pass the checks, and don't just leave glyphs unchanged. Bold and slant keep the
-  shape of every 4 by 3 picture and of random ones up to 135 pixels wide, and every style keeps the
-  macrons of random vowels.
-- That bold or slanted neighbors stay apart, if they stood side by side without touching and both
-  were styled. That includes glyphs with no blank column between them, and ink that overhangs.
-  It leaves out a combining macron, which can touch the letter before its vowel when it's slanted.
-- That the underline is drawn everywhere but in its break, and stays clear of the macrons in the next
-  line of text. It stays clear of all of a letter there that's listed for having no clear macron.
-- That a word is only reported for the problems that it has, and that a macron's middle is within a
-  pixel of its vowel. Random words in random fonts are compared with a check that goes a pixel at a
-  time, and a script reads the saved packed fonts to compare their glyphs and measure words.
-- Each character's plain form, which is tried on all of Unicode, and that the copies come once each,
-  in order and with their names. Random fonts that borrow are compared, file for file, with fonts that
-  end with the copies.
-- Reading and writing each format, whether a face is packed whole or cut down, that no output
-  replaces another, reading the word list, the wording of the reports, and the proof sheet.
-- That a repeated option is refused, and that a sheet that's too large is refused before it's drawn.
+**Borrowing.** It's proved that a character that your font has is drawn from its own glyph, and that
+nothing is added without `--borrow`. With it, a character of the words that the font lacks is proved
+to get its plain form's pixels and advance, if the font has that. Nothing else borrows, and no
+letter that needs a macron ever does. Which plain form a character has, and the order and names of
+the copies, are only tested.
+
+**Files and reports.** It's proved that a run that exits with 0 or 3, unless it only printed help,
+has saved all seven fonts, and has printed a line for each borrowed glyph, unchanged glyph and
+reported word. If it exits with 0, no word was reported. It's proved that the program only saves
+files and makes the folder, that no save goes to an input, even through a link, and that no proof
+sheet passes its limit. Links are judged once, just before saving. The wording of the reports, what
+the sheet shows, that no output replaces another, and the refusal of wrong options are only tested.
+
+The tests use examples and random fonts, and compare the shapes and the word checks with slow
+versions that go a pixel at a time. Scripts run the built program on large inputs and on all of
+Unicode. `stet prove` runs the proofs, and `stet test --scripts` runs the tests.
 
 ## The packed format
 A `.pkf` file is for a small device, which can search and draw it in place. Its fixed-size numbers

@@ -19,10 +19,16 @@ expect_text() {
 }
 
 example=$(dirname "$0")/../example/kupu.bdf
+words=$(dirname "$0")/../example/words.txt
 
 expect_exit 0 "$PROGRAM" "$example" fonts
 expect_text out 'bold: 69 styled, 0 unchanged'
 expect_text fonts/bold.bdf 'STARTCHAR amacron'
+
+# The example's word list, as README.md runs it.
+expect_exit 3 "$PROGRAM" "$example" cut --words "$words" --width 120 --borrow
+expect_text out 'U+00E9 from U+0065'
+expect_text out 'line 5, whakawhanaungatanga: 148 pixels wide'
 
 # A link is another name for the regular font, so it mustn't be replaced either.
 ln -s fonts/bold.bdf regular.bdf

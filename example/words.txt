@@ -1,0 +1,5 @@
+kākā kererū tūī
+bold	whānau kōrero
+slanted	Ngā mihi, e hoa.
+slanted	café
+bold	whakawhanaungatanga
