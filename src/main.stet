@@ -109,7 +109,7 @@ fn run(options: Options) -> Bool {
 }
 
 fn read_regular(file: cli.File) -> Font {
-  claim before io.read(from, _) { from == file.path() }
+  claim every io.read(from, _) returned _ { from == file.path() }
   claim if succeeds {
     any io.read(from, _) returned bytes {
       from == file.path() and read_font(bytes) succeeds and identical(result, read_font(bytes))
@@ -123,7 +123,7 @@ fn read_regular(file: cli.File) -> Font {
 }
 
 fn read_words(list_file: cli.File?) -> WordList {
-  claim before io.read(from, _) { list_file is some(file) and from == file.path() }
+  claim every io.read(from, _) returned _ { list_file is some(file) and from == file.path() }
   claim if succeeds and list_file is some(file) {
     any io.read(from, _) returned bytes { from == file.path() and result == read_list(bytes) }
   }

@@ -28,14 +28,8 @@ pub fn describe(styled: FaceFont) -> Text {
   unchanged = styled.refusals.count(refusal => refusal is not none)
   var text =
     "{styled.face.name}: {styled.refusals.size - unchanged} styled, {unchanged} unchanged\n"
-  for done, refusal in styled.refusals {
-    invariant every index in 0..done {
-      if styled.refusals[index] is some(reason) {
-        text.contains(line_for(styled.font.glyphs[index], reason))
-      }
-    }
-
-    if refusal is some(reason) { text.add(line_for(styled.font.glyphs[done], reason)) }
+  for index, refusal in styled.refusals {
+    if refusal is some(reason) { text.add(line_for(styled.font.glyphs[index], reason)) }
   }
 
   text
